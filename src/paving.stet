@@ -1,0 +1,89 @@
+// Fits stones together. A pattern proposes blanks, and each is trimmed against its neighbors here,
+// so no pattern has to be exact for the stones to stay apart.
+import shading { Vec2 }
+import ./stone { Blank, Cut, Stone, extent, side_normals }
+import ./tile { Point, Tile }
+
+pub type Paving { pub readonly stones: List<Stone> }
+  // Stones never overlap, on this tile or across its edges.
+  claim every i in 0..@stones.size {
+    every j in 0..i { are_apart(@stones[j], @stones[i]) }
+  }
+
+spec fn are_apart(a: Stone, b: Stone) -> Bool {
+  every point: Point { not (a.covers(point) and b.covers(point)) }
+}
+
+spec fn is_within(part: Stone, whole: Stone) -> Bool {
+  every point: Point {
+    if part.covers(point) { whole.covers(point) }
+  }
+}
+
+// Makes a stone of each blank, with joints at least `joint` millimeters wide between them.
+pub fn fit(blanks: [Blank], tile: Tile, joint: F32) -> Paving {
+  claim result.stones.size == blanks.size
+
+  var paving = Paving { stones: [] }
+  for blank in blanks { paving.lay(Stone.of(blank, tile, joint), tile, joint) }
+  paving
+}
+
+fn Paving.lay(edit self, take stone: Stone, tile: Tile, joint: F32) {
+  claim @stones.size == (old @stones).size + 1
+
+  for i in 0..@stones.size {
+    invariant @stones.size == (old @stones).size
+    invariant every j in 0..@stones.size { is_within(@stones[j], (old @stones)[j]) }
+    invariant every j in 0..i { are_apart(@stones[j], stone) }
+
+    trim_apart(edit @stones[i], edit stone, tile, joint)
+  }
+
+  @stones.push(stone)
+}
+
+// If two stones could touch, cuts a joint between them.
+fn trim_apart(edit a: Stone, edit b: Stone, tile: Tile, joint: F32) {
+  claim are_apart(a, b)
+  claim is_within(a, old a) and is_within(b, old b)
+
+  apart = a.center.offset_to(b.center)
+  if max(apart.x.abs(), apart.y.abs()) > a.reach + b.reach { return }
+
+  (normal, distance) = dividing_line(a.corners, b.corners, tile.offset_mm(apart))
+  cut = Cut.at(tile, normal, distance - joint / 2)
+  facing = cut.facing(apart, Size(tile.to_ticks(joint)))
+  a.cuts.push(cut)
+  b.cuts.push(facing)
+  prove every point: Point { not (a.covers(point) and b.covers(point)) } by {
+    facing_cuts_divide(a, b, cut, facing, point)
+  }
+}
+
+proof fn facing_cuts_divide(a: Stone, b: Stone, cut: Cut, facing: Cut, point: Point) {
+  require a.cuts.has(cut) and b.cuts.has(facing)
+  require facing.normal_x == -cut.normal_x and facing.normal_y == -cut.normal_y
+  require cut.limit + facing.limit < cut.along(a.center.offset_to(b.center))
+
+  claim not (a.covers(point) and b.covers(point))
+
+  if a.covers(point) and b.covers(point) {
+    from_a = a.center.offset_to(point)
+    from_b = b.center.offset_to(point)
+    apart = a.center.offset_to(b.center)
+
+    // The stones are too small to meet the long way around the tile.
+    prove from_a.x == apart.x + from_b.x and from_a.y == apart.y + from_b.y
+    prove cut.along(from_a) + facing.along(from_b) == cut.along(apart)
+  }
+}
+
+// Finds the line between two blanks that takes least from them, as a direction and a distance from
+// the first one's center. It's parallel to a side of one of them, and takes as much from each.
+fn dividing_line(first: [Vec2], second: [Vec2], apart: Vec2) -> (Vec2, F32) {
+  normals = side_normals(first) + side_normals(second).map(normal => -normal)
+  normal = normals.max_by(each => apart.dot(each) - extent(first, each) - extent(second, -each))
+    else panic("a blank has sides")
+  (normal, (extent(first, normal) + apart.dot(normal) - extent(second, -normal)) / 2)
+}
