@@ -2,7 +2,7 @@
 // so no pattern has to be exact for the stones to stay apart.
 import shading { Vec2 }
 import ./stone { Blank, Cut, Stone, extent, side_normals }
-import ./tile { Point, Tile }
+import ./tile { Point, Tile, step_between }
 
 pub type Paving { pub readonly stones: List<Stone> }
   // Stones never overlap, on this tile or across its edges.
@@ -27,6 +27,52 @@ pub fn fit(blanks: [Blank], tile: Tile, joint: F32) -> Paving {
   var paving = Paving { stones: [] }
   for blank in blanks { paving.lay(Stone.of(blank, tile, joint), tile, joint) }
   paving
+}
+
+// The number of the stone at each pixel of a row, or none in a joint.
+pub fn Paving.owners(self, tile: Tile, row: Int) -> List<Int?> {
+  require 0 <= row < tile.pixels
+
+  claim result.size == tile.pixels
+  claim every column, owner in result {
+    every number, stone in @stones { (owner == number) == stone.covers(tile.pixel(column, row)) }
+  }
+
+  nearby = @reaching(tile.middle_of(row))
+  List.filled_by(tile.pixels, column => @owner(tile.pixel(column, row), nearby))
+}
+
+// The stones whose squares reach the line across the street at `y`.
+fn Paving.reaching(self, y: i32) -> List<Int> {
+  claim includes_reaching(@stones, y, result)
+
+  var numbers = List<Int>()
+  for number, stone in @stones {
+    invariant includes_reaching(@stones[..number], y, numbers)
+
+    if step_between(stone.center.y, y).abs() <= stone.reach { numbers.push(number) }
+  }
+
+  numbers
+}
+
+spec fn includes_reaching(stones: [Stone], y: i32, numbers: [Int]) -> Bool {
+  every number, stone in stones {
+    if step_between(stone.center.y, y).abs() <= stone.reach { numbers.has(number) }
+  }
+}
+
+fn Paving.owner(self, point: Point, nearby: [Int]) -> Int? {
+  proved require includes_reaching(@stones, point.y, nearby)
+  claim every number, stone in @stones { (result == number) == stone.covers(point) }
+
+  for at, number in nearby {
+    invariant every earlier in nearby[..at] { not @stones[earlier].covers(point) }
+
+    if @stones[number].covers(point) { return number }
+  }
+
+  none
 }
 
 fn Paving.lay(edit self, take stone: Stone, tile: Tile, joint: F32) {

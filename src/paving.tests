@@ -40,3 +40,10 @@ test "two blanks in the same place share it, even with no joint" {
   expect paving.at_mm(50, 50).size == 1
   expect (paving.at_mm(10, 10) + paving.at_mm(90, 90)).sorted() == [0, 1]
 }
+
+test "a row of pixels shows one stone at both of its ends" {
+  paving = fit([square(400, 0, 100), square(950, -50, 100)], meter, 20)
+  owners = paving.owners(meter, 2)
+  expect owners.count(owner => owner == 0) == 8 and owners.count(owner => owner == 1) == 8
+  expect owners[0] == 1 and owners[99] == 1 and owners[45] == 0 and owners[40] is none
+}

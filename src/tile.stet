@@ -30,6 +30,17 @@ pub fn Point.offset_to(self, to: Point) -> Offset {
   Offset { x: step_between(@x, to.x), y: step_between(@y, to.y) }
 }
 
+// Where the middle of a column or a row of pixels is, in ticks.
+pub fn Tile.middle_of(self, index: Int) -> i32 {
+  require 0 <= index < @pixels
+
+  i32((2 * index + 1) * (ticks / 2) / @pixels)
+}
+
+pub fn Tile.pixel(self, column: Int, row: Int) -> Point {
+  Point { x: @middle_of(column), y: @middle_of(row) }
+}
+
 pub fn Tile.mm_per_tick(self) -> F32 { F32(@mm) / F32(ticks) }
 
 // Rounds a length in millimeters to ticks.
