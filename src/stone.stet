@@ -38,6 +38,15 @@ fn to_component(value: F32) -> Component {
     else panic("a normal is a unit vector")
 }
 
+pub fn Cut.normal(self) -> Vec2 {
+  vec2(F32(@normal_x), F32(@normal_y)).scale(1 / F32(normal_length))
+}
+
+// How far the cut is from the stone's center, in millimeters.
+pub fn Cut.distance(self, tile: Tile) -> F32 {
+  F32(@limit) / F32(normal_length) * tile.mm_per_tick()
+}
+
 pub fn Cut.along(self, offset: Offset) -> Int { @normal_x * offset.x + @normal_y * offset.y }
 
 pub fn Cut.keeps(self, offset: Offset) -> Bool { @along(offset) <= @limit }

@@ -41,6 +41,8 @@ pub fn Tile.pixel(self, column: Int, row: Int) -> Point {
   Point { x: @middle_of(column), y: @middle_of(row) }
 }
 
+pub fn Tile.mm_per_pixel(self) -> F32 { F32(@mm) / F32(@pixels) }
+
 pub fn Tile.mm_per_tick(self) -> F32 { F32(@mm) / F32(ticks) }
 
 // Rounds a length in millimeters to ticks.

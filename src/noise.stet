@@ -1,0 +1,72 @@
+// Smooth noise that repeats with the tile. The library's noise doesn't, and would leave a seam.
+import math { tau }
+import random { Rng }
+import shading { Vec2, mix, smoothstep, vec2 }
+import splitmix
+import ./tile { Point, Tile, ticks }
+
+const gradients: List<Vec2> = List.filled_by(16, i => {
+  angle = F32(tau) * (F32(i) + 0.5) / 16
+  vec2(angle.cos(), angle.sin()).scale(1.41)
+})
+
+pub type Noise {
+  cells: Int where 1 <= it <= ticks,  // along each side of the tile
+  shift: Point,
+  salt: u64,
+  strength: F32,
+}
+
+// Noise whose bumps are about `size` millimeters apart.
+pub fn Noise.new(tile: Tile, size: F32, edit rng: Rng) -> Noise {
+  wanted = (F32(tile.mm) / size).round().to_int() else panic("a bump has a size")
+  Noise {
+    cells: max(wanted, 2),
+    shift: Point { x: i32(rng.below(ticks)), y: i32(rng.below(ticks)) },
+    salt: rng.next(),
+    // Bumps that are smaller than a pixel would only show as static.
+    strength: smoothstep(0.3, 1.5, size / tile.mm_per_pixel()),
+  }
+}
+
+// A value from -1 to 1, and mostly from -0.5 to 0.5. Each `variant` is an unrelated pattern, so
+// that one stone's markings don't run on into the next.
+pub fn Noise.at(self, point: Point, variant: u64 = 0) -> F32 {
+  (left, right, x) = @locate(Int(point.x) + @shift.x)
+  (top, bottom, y) = @locate(Int(point.y) + @shift.y)
+  salt = @salt +% variant
+  upper = mix(slope(salt, left, top, x, y), slope(salt, right, top, x - 1, y), ease(x))
+  lower =
+    mix(slope(salt, left, bottom, x, y - 1), slope(salt, right, bottom, x - 1, y - 1), ease(x))
+  @strength * mix(upper, lower, ease(y))
+}
+
+// The lattice lines on either side of a coordinate, and how far it is from one to the other.
+fn Noise.locate(self, coordinate: Int) -> (u64, u64, F32) {
+  scaled = coordinate.floor_mod(ticks) * @cells
+  line = scaled / ticks
+  next = if line + 1 == @cells { 0 } else { line + 1 }
+  (u64(line), u64(next), F32(scaled % ticks) / F32(ticks))
+}
+
+fn slope(salt: u64, column: u64, row: u64, x: F32, y: F32) -> F32 {
+  hash = splitmix.mix(salt +% ((row <<% 32) | column))
+  gradients[Int(hash % 16)].dot(vec2(x, y))
+}
+
+fn ease(t: F32) -> F32 { t * t * t * (t * (t * 6 - 15) + 10) }
+
+test "noise repeats with the tile, stays in range, and never jumps" {
+  var rng = random.new(each(0..4))
+  noise = Noise(Tile { mm: 1000, pixels: 100 }, 130, edit rng)
+  var highest: F32 = 0
+  for step in -1024..1024 {
+    (x, y) = (i32(step * 4096), i32(step * 3001))
+    value = noise.at(Point { x, y })
+    expect value == noise.at(Point { x: x + ticks, y: y - ticks })
+    expect (value - noise.at(Point { x: x + 4096, y: y + 3001 })).abs() < 0.04
+    highest = max(highest, value.abs())
+  }
+
+  expect 0.3 < highest <= 1
+}
