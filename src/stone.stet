@@ -14,8 +14,29 @@ pub data Cut { normal_x: Component, normal_y: Component, limit: Int }
 pub type Reach = Int where 0 <= it < ticks / 4
 
 // A pattern's wish for a stone: a convex outline in millimeters, which runs down the middle of the
-// joints. It may cross the tile's edge, and may overlap other blanks.
+// joints. Its first side lies along the course. It may cross the tile's edge, or other blanks.
 pub data Blank { corners: List<Vec2> }
+
+pub fn Blank.shortest_side(self) -> F32 {
+  var shortest = F32.max_value()
+  for i, corner in @corners {
+    shortest = min(shortest, (@corners[(i + 1) % @corners.size] - corner).length())
+  }
+
+  shortest
+}
+
+// Moves each corner outward along both of its sides.
+pub fn Blank.grown(self, by: F32) -> Blank {
+  count = @corners.size
+  Blank {
+    corners: List.filled_by(count, i => {
+      from_next = (@corners[i] - @corners[(i + 1) % count]).normalize_or_zero()
+      from_previous = (@corners[i] - @corners[(i + count - 1) % count]).normalize_or_zero()
+      @corners[i] + (from_next + from_previous).scale(by)
+    }),
+  }
+}
 
 pub data Stone {
   center: Point,

@@ -1,0 +1,90 @@
+// The shape of one stone: domed, tilted, rounded at its edges and chipped. Lengths are in
+// millimeters, and places are measured from the stone's center.
+import math { tau }
+import random { Rng }
+import shading { Vec2, mix, saturate, smoothstep, vec2 }
+import ./outline { Outline }
+import ./stone { Stone, extent }
+import ./tile { Tile }
+
+// The most that a stone's crown typically stands above the sand.
+const tallest_rise: F32 = 13
+
+// A scoop that was knocked out of the edge.
+data Chip { center: Vec2, radius: F32, depth: F32 }
+
+pub type Carving {
+  outline: Outline,
+  axis: Vec2,       // along the course
+  half_size: Vec2,  // along the axis and across it
+  rise: F32,
+  shoulder: F32,  // the width of the rounded edge
+  dome: F32,      // the share of the rise that's lost toward the edges
+  tilt: Vec2,     // the share that's gained toward each end
+  chips: List<Chip>,
+  pub readonly variant: u64,  // chooses this stone's own markings
+}
+
+// What noise does to a stone at one place. Each is from -1 to 1.
+pub data Flaws { ragged: F32, lumps: F32 }
+
+pub data Face {
+  height: F32,   // above the sand
+  depth: F32,    // how far it is to the stone's edge, or negative on the sand
+  chipped: F32,  // 1 inside a chip, and 0 elsewhere
+}
+
+fn between(edit rng: Rng, low: F32, high: F32) -> F32 { mix(low, high, F32(rng.float())) }
+
+// Returns none for a splinter, whose place is left to the sand.
+pub fn Carving.of(stone: Stone, tile: Tile, edit rng: Rng) -> Carving? {
+  axis = (stone.corners[1] - stone.corners[0]).normalize() else panic("a blank's corners differ")
+  half_size = vec2(extent(stone.corners, axis), extent(stone.corners, axis.perpendicular()))
+  size = 2 * min(half_size.x, half_size.y)
+  outline = try Outline.of(stone, tile, size * between(edit rng, 0.09, 0.24))
+  var chips = List<Chip>()
+  for _ in 0..rng.between(1, 6) { chips.push(chip_on(outline, size, edit rng)) }
+  Carving {
+    outline,
+    axis,
+    half_size,
+    rise: min(size * 0.12, tallest_rise) * between(edit rng, 0.8, 1.15),
+    shoulder: size * between(edit rng, 0.09, 0.15),
+    dome: between(edit rng, 0.15, 0.32),
+    tilt: vec2(between(edit rng, -0.15, 0.15), between(edit rng, -0.12, 0.12)),
+    chips,
+    variant: rng.next(),
+  }
+}
+
+// Strikes the edge from a random side, which most often hits a corner.
+fn chip_on(outline: Outline, size: F32, edit rng: Rng) -> Chip {
+  angle = between(edit rng, 0, F32(tau))
+  outward = vec2(angle.cos(), angle.sin())
+  corner = outline.core.max_by(each => each.dot(outward)) else panic("an outline has corners")
+  slide = outward.perpendicular().scale(size * between(edit rng, -0.3, 0.3))
+  Chip {
+    center: corner + outward.scale(outline.radius) + slide,
+    radius: size * between(edit rng, 0.14, 0.36),
+    depth: between(edit rng, 0.35, 0.9),
+  }
+}
+
+pub fn Carving.face(self, at: Vec2, flaws: Flaws) -> Face {
+  var bite: F32 = 0
+  for chip in @chips {
+    inside = 1 - (at - chip.center).length() / chip.radius + 0.35 * flaws.ragged
+    bite = max(bite, chip.depth * saturate(inside))
+  }
+
+  // Flaws and chips only ever take stone away, so it stays inside its cuts.
+  depth = @outline.depth(at) - @shoulder * (0.22 * saturate(0.2 + flaws.ragged) + 0.35 * bite)
+  edge = 1 - (1 - saturate(depth / @shoulder)).powi(3)
+  spread = vec2(at.dot(@axis), at.dot(@axis.perpendicular())).over(@half_size)
+  crown = 1 - @dome * spread.length_squared() + @tilt.dot(spread) + 0.16 * flaws.lumps
+  Face {
+    height: @rise * edge * max(crown, 0) * (1 - bite),
+    depth,
+    chipped: smoothstep(0, 0.05, bite),
+  }
+}

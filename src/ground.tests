@@ -1,0 +1,37 @@
+import ./design { Span }
+import ./layout
+import ./tile { ticks }
+
+const yard = Design {
+  tile: 1000,
+  length: Span { low: 90, high: 150 },
+  width: Span { low: 80, high: 110 },
+}
+
+fn Ground.sample(self, paving: Paving, point: Point) -> Spot {
+  @at(point, paving.stones.find_where(stone => stone.covers(point)))
+}
+
+// The two places are on opposite edges, and a quarter of a micrometer apart once the tile repeats.
+test "the ground at one edge runs on at the other, on the same stone" (seed: Int) {
+  design = Design { ..yard, seed }
+  paving = layout.pave(design)
+  ground = Ground(design, paving)
+  var on_stone = 0
+  for step in 0..64 {
+    along = i32(step * ticks / 64)
+    for (first, last) in [
+      (Point { x: 0, y: along }, Point { x: ticks - 1, y: along }),
+      (Point { x: along, y: 0 }, Point { x: along, y: ticks - 1 }),
+    ] {
+      (here, there) = (ground.sample(paving, first), ground.sample(paving, last))
+      expect here.height.is_near(there.height, 0.01)
+      if here.stone > 0.01 {
+        expect here.variant == there.variant
+        on_stone += 1
+      }
+    }
+  }
+
+  expect on_stone > 32
+}
