@@ -17,7 +17,7 @@ pub type Carving {
   outline: Outline,
   axis: Vec2,       // along the course
   half_size: Vec2,  // along the axis and across it
-  rise: F32,
+  pub readonly rise: F32,
   shoulder: F32,  // the width of the rounded edge
   dome: F32,      // the share of the rise that's lost toward the edges
   tilt: Vec2,     // the share that's gained toward each end

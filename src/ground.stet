@@ -26,6 +26,7 @@ pub type Ground {
 pub data Spot {
   height: F32,
   stone: F32,  // the share of the pixel that's stone
+  crown: F32,  // about 1 on top of a stone, and 0 at its foot
   chipped: F32,
   variant: u64,  // tells one stone from another
 }
@@ -50,7 +51,7 @@ pub fn Ground.new(design: Design, paving: Paving) -> Ground {
 pub fn Ground.at(self, point: Point, owner: Int?) -> Spot {
   sand = sand_level + 3.2 * @swells.at(point) + 1.2 * @hollows.at(point)
   grain = @grain.at(point)
-  bare = Spot { height: sand + 0.6 * grain, stone: 0, chipped: 0, variant: 0 }
+  bare = Spot { height: sand + 0.6 * grain, stone: 0, crown: 0, chipped: 0, variant: 0 }
   number = owner else return bare
   carving = @carvings[number] else return bare
 
@@ -65,6 +66,7 @@ pub fn Ground.at(self, point: Point, owner: Int?) -> Spot {
   Spot {
     height: sand + face.height + (0.6 - 0.4 * stone) * grain,
     stone,
+    crown: face.height / carving.rise,
     chipped: face.chipped,
     variant: carving.variant,
   }

@@ -2,7 +2,7 @@
 import cli
 import io
 import ./design { Design }
-import ./ppm
+import ./pictures { Picture }
 import ./street
 
 // Makes a cobbled street that repeats without seams. Lengths are in millimeters.
@@ -14,7 +14,7 @@ Command is cli.Cli
 fn lay(folder: Path, design: Design) {
   io.make_folders(folder)
   made = street.build(design)
-  io.save("{folder}/height.ppm", ppm.deep_gray(made.heights, "tile {design.tile} mm"))
+  for picture in Picture.all { io.save("{folder}/{picture.name}.ppm", picture.encode(made)) }
 }
 
 fn main() -> u8 {

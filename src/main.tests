@@ -10,18 +10,28 @@ fn with_tool(scene: fn()) {
 
 fn saved(path: Str) -> List<u8> { read_file_bytes(path) else panic("{path} wasn't saved") }
 
+// All that follows the header of a small street's picture.
+fn samples(path: Str, brightest: Int) -> List<u8> {
+  file = saved(path)
+  (_, rest) = file.cut_bytes("\n48 48\n{brightest}\n")
+  copy (rest else panic("{path} has the wrong header"))
+}
+
 fn expect_refusal(arguments: Str, exit_code: Int, message: Str) {
   result = run_command(arguments)
   expect result.exit_code == exit_code and result.stdout == ""
   expect result.stderr.contains(message)
 }
 
-test "lay saves a height picture" with scenarios {
+test "lay saves pictures of one size, and shine is the negative of roughness" with scenarios {
   with_tool(() => {
     expect run_command("lay out {small}") == CommandResult {}
     header = "P6\n# tile 1200 mm\n48 48\n65535\n"
     expect saved("out/height.ppm").starts_with(header)
     expect saved("out/height.ppm").size == header.size + 48 * 48 * 6
+    expect samples("out/color.ppm", 255).size == 48 * 48 * 3
+    expect samples("out/shine.ppm", 255)
+      == samples("out/roughness.ppm", 255).map(level => 255 - level)
   })
 }
 
@@ -31,8 +41,10 @@ test "a seed repeats its street, and another seed doesn't" with scenarios {
       expect run_command("lay {arguments} {small}") == CommandResult {}
     }
 
-    expect saved("a/height.ppm") == saved("b/height.ppm")
-    expect saved("a/height.ppm") != saved("c/height.ppm")
+    for picture in Picture.all {
+      expect saved("a/{picture.name}.ppm") == saved("b/{picture.name}.ppm")
+      expect saved("a/{picture.name}.ppm") != saved("c/{picture.name}.ppm")
+    }
   })
 }
 

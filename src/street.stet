@@ -1,26 +1,46 @@
 // Makes a street, pixel by pixel.
+import parallel
 import ./design { Design }
 import ./grid { Grid }
 import ./ground { Ground }
 import ./layout
+import ./paint { Painter, Texel }
+import ./tile { Tile }
 
 pub data Street {
+  tile: Tile,
   heights: Grid<u16>,  // of the solid ground, in micrometers
+  texels: Grid<Texel>,
 }
 
 pub fn build(design: Design) -> Street {
   tile = design.frame()
   paving = layout.pave(design)
   ground = Ground(design, paving)
-  var cells = List.filled(tile.pixels * tile.pixels, u16(0))
-  cells.parallel_chunks(tile.pixels, (start, edit line) => {
-    row = start / tile.pixels
+  painter = Painter(design)
+  lines = parallel.filled_by(tile.pixels, row => {
+    var heights = List<u16>(), texels = List<Texel>()
     for column, owner in paving.owners(tile, row) {
-      line[column] = to_micrometers(ground.at(tile.pixel(column, row), owner).height)
+      point = tile.pixel(column, row)
+      spot = ground.at(point, owner)
+      heights.push(to_micrometers(spot.height))
+      texels.push(painter.finish(point, spot).to_texel())
     }
+
+    (heights, texels)
   })
 
-  Street { heights: Grid { side: tile.pixels, cells } }
+  var heights = List<u16>(), texels = List<Texel>()
+  for line in take lines {
+    heights.extend(line.0)
+    texels.extend(line.1)
+  }
+
+  Street {
+    tile,
+    heights: Grid { side: tile.pixels, cells: heights },
+    texels: Grid { side: tile.pixels, cells: texels },
+  }
 }
 
 fn to_micrometers(mm: F32) -> u16 {

@@ -29,6 +29,33 @@ const close_up = Design {
   width: Span { low: 70, high: 90 },
 }
 
-test "the height picture has no seam" {
-  expect_no_seam(build(Design { ..close_up, seed: each(1..=4) }).heights)
+fn Street.channel(self, of: fn(Texel) -> u8) -> Grid<u16> {
+  Grid { side: @tile.pixels, cells: @texels.cells.map(texel => u16(of(texel))) }
+}
+
+test "no picture has a seam" {
+  street = build(Design { ..close_up, seed: each(1..=4) })
+  expect_no_seam(street.heights)
+  expect_no_seam(street.channel(texel => texel.color.le_bytes()[1]))
+  expect_no_seam(street.channel(texel => texel.roughness))
+}
+
+test "the pictures match: joints are low and rough, and stones are high and smoother" {
+  street = build(close_up)
+  paving = layout.pave(close_up)
+  var joints = List<Int>(), crowns = List<Int>()
+  for row in 0..close_up.pixels {
+    for column, owner in paving.owners(street.tile, row) {
+      roughness = street.texels.at(column, row).roughness
+      if owner is none {
+        expect roughness > 230
+        joints.push(street.heights.at(column, row))
+      } else if roughness < 180 {
+        crowns.push(street.heights.at(column, row))
+      }
+    }
+  }
+
+  expect crowns.size > 2 * joints.size
+  expect crowns.sum() / crowns.size > joints.sum() / joints.size + 6000
 }

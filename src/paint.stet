@@ -1,0 +1,91 @@
+// The color and roughness of the ground.
+import random
+import shading { Rgb, mix, saturate, smoothstep, srgb }
+import ./design { Design }
+import ./ground { Spot }
+import ./noise { Noise }
+import ./tile { Point }
+
+// A quarry's stones are mostly of the first colors, with a few of the last.
+const granites: List<Rgb> = [
+  0x8b8884, 0x7b7d82, 0x948b80, 0x6c6e73, 0x9c958a, 0x8f7a70, 0x57595e, 0xa08a72,
+].map(hex => srgb(u32(hex)))
+
+const fresh_break = srgb(0xb4afa6)
+const dirt = srgb(0x3f372e)
+const sand = srgb(0x6b5f4e)
+
+pub data Finish {
+  color: Rgb,      // with no light or shadow in it
+  roughness: F32,  // from 0 for a mirror to 1
+}
+
+pub type Painter { stains: Noise, mottle: Noise, flecks: Noise, crystals: Noise }
+
+pub fn Painter.new(design: Design) -> Painter {
+  tile = design.frame()
+  var rng = random.stream(design.seed, 2)
+  Painter {
+    stains: Noise(tile, 420, edit rng),
+    mottle: Noise(tile, 55, edit rng),
+    flecks: Noise(tile, 13, edit rng),
+    crystals: Noise(tile, 3.6, edit rng),
+  }
+}
+
+pub fn Painter.finish(self, point: Point, spot: Spot) -> Finish {
+  stain = @stains.at(point)
+  grit = 0.6 * @crystals.at(point) + 0.3 * @flecks.at(point)
+  joint = Finish { color: dirt.mix(sand, saturate(0.45 + 0.6 * stain + grit)), roughness: 0.95 }
+  if spot.stone == 0 { return joint }
+
+  joint.mix(@stone_finish(point, spot, stain), spot.stone)
+}
+
+fn Painter.stone_finish(self, point: Point, spot: Spot, stain: F32) -> Finish {
+  mottle = @mottle.at(point, spot.variant)
+  flecks = @flecks.at(point, spot.variant)
+  crystals = @crystals.at(point, spot.variant)
+  speckle = mix(0.25, 0.7, share_of(spot.variant, 0))
+  brightness = 1 + 0.4 * mottle + 0.3 * flecks + speckle * crystals + 0.15 * stain
+  body = rock_color(spot.variant).mix(fresh_break, 0.16 * spot.chipped)
+
+  // Dirt clings to the flanks, and feet keep the crowns clean.
+  grime = 0.6 * smoothstep(0.75, 0, spot.crown + 0.35 * mottle)
+  Finish {
+    color: (body * brightness).mix(dirt, grime),
+    roughness: saturate(
+      mix(0.56, 0.7, share_of(spot.variant, 1)) + 0.12 * flecks + 0.15 * spot.chipped + 0.3 * grime
+    ),
+  }
+}
+
+fn rock_color(variant: u64) -> Rgb {
+  pick = (share_of(variant, 2).pow(1.6) * F32(granites.size)).floor().to_int()
+    else panic("a share is finite")
+  granites[pick] * mix(0.75, 1.15, share_of(variant, 3))
+}
+
+// One of a stone's four random numbers, each at least 0 and less than 1.
+fn share_of(variant: u64, which: Int) -> F32 {
+  require 0 <= which < 4
+
+  F32((variant >> (16 * which)) & 0xffff) / 65_536
+}
+
+fn Finish.mix(self, other: Finish, share: F32) -> Finish {
+  Finish {
+    color: @color.mix(other.color, share),
+    roughness: mix(@roughness, other.roughness, share),
+  }
+}
+
+// A finish as the pictures store it.
+pub data Texel { color: u32, roughness: u8 }
+
+pub fn Finish.to_texel(self) -> Texel {
+  Texel {
+    color: @color.opaque().to_packed(),
+    roughness: u8((@roughness * 255).round().to_int_clamped(0, 255)),
+  }
+}

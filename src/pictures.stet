@@ -1,0 +1,16 @@
+// The pictures that `lay` saves.
+import ./ppm
+import ./street { Street }
+
+pub type Picture = color | height | roughness | shine
+
+pub fn Picture.encode(self, street: Street) -> List<u8> {
+  side = street.tile.pixels
+  texels = street.texels.cells
+  match self {
+    :color => ppm.color(side, "color, sRGB", i => texels[i].color)
+    :height => ppm.deep_gray(street.heights, "tile {street.tile.mm} mm")
+    :roughness => ppm.gray(side, "roughness", i => texels[i].roughness)
+    :shine => ppm.gray(side, "shine", i => 255 - texels[i].roughness)
+  }
+}
