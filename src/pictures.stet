@@ -1,8 +1,9 @@
 // The pictures that `lay` saves.
 import ./ppm
+import ./preview
 import ./street { Street }
 
-pub type Picture = color | height | roughness | shine
+pub type Picture = color | height | roughness | shine | preview
 
 pub fn Picture.encode(self, street: Street) -> List<u8> {
   side = street.tile.pixels
@@ -12,5 +13,9 @@ pub fn Picture.encode(self, street: Street) -> List<u8> {
     :height => ppm.deep_gray(street.heights, "tile {street.tile.mm} mm")
     :roughness => ppm.gray(side, "roughness", i => texels[i].roughness)
     :shine => ppm.gray(side, "shine", i => 255 - texels[i].roughness)
+    :preview => {
+      lit = preview.render(street)
+      ppm.color(side, "preview", i => lit[i])
+    }
   }
 }

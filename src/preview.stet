@@ -1,0 +1,71 @@
+// The street from above in afternoon sun, so that the artist can judge it without a game engine.
+// It's lit from the saved maps alone, and repeats as they do.
+import parallel
+import shading { Rgb, Rgba, Vec3, mix, rgb, saturate, smoothstep, vec2, vec3 }
+import ./street { Street }
+
+const to_sun: Vec3 = vec3(-0.62, -0.5, 0.6).normalize_or_zero()
+const halfway: Vec3 = (to_sun + vec3(0, 0, 1)).normalize_or_zero()
+const sunlight = rgb(1.45, 1.28, 1.02)
+const skylight = rgb(0.42, 0.48, 0.58)
+
+// A packed color for each pixel.
+pub fn render(street: Street) -> List<u32> {
+  side = street.tile.pixels
+  parallel.filled_by(side * side, i => light(street, i % side, i / side).opaque().to_packed())
+}
+
+fn light(street: Street, column: Int, row: Int) -> Rgb {
+  texel = street.texels.at(column, row)
+  normal = normal_at(street, column, row)
+  sun = sunlight * (saturate(normal.dot(to_sun)) * unshaded(street, column, row))
+  sky = skylight * openness(street, column, row)
+  gloss = 1 - F32(texel.roughness) / 255
+  glint = gloss.powi(2) * saturate(normal.dot(halfway)).pow(mix(4, 90, gloss.powi(2)))
+  Rgba.from_packed(texel.color).rgb().times(sun + sky) + sun * (0.5 * glint)
+}
+
+fn height_mm(street: Street, column: Int, row: Int) -> F32 {
+  F32(street.heights.at(column, row)) / 1000
+}
+
+fn normal_at(street: Street, column: Int, row: Int) -> Vec3 {
+  vec3(
+    height_mm(street, column - 1, row) - height_mm(street, column + 1, row),
+    height_mm(street, column, row - 1) - height_mm(street, column, row + 1),
+    2 * street.tile.mm_per_pixel(),
+  ).normalize_or_zero()
+}
+
+// How steeply the ground rises from a pixel to the one that's about `x` and `y` millimeters away.
+fn slope_toward(street: Street, column: Int, row: Int, x: F32, y: F32) -> F32 {
+  pixel = street.tile.mm_per_pixel()
+  across = (x / pixel).round().to_int() else panic("a pixel has a size")
+  down = (y / pixel).round().to_int() else panic("a pixel has a size")
+  if across == 0 and down == 0 { return 0 }
+
+  rise = height_mm(street, column + across, row + down) - height_mm(street, column, row)
+  rise / (vec2(F32(across), F32(down)).length() * pixel)
+}
+
+// The share of the sun that no stone hides.
+fn unshaded(street: Street, column: Int, row: Int) -> F32 {
+  var horizon: F32 = 0
+  for step in 1..=6 {
+    distance = F32(step) * 4.5
+    horizon =
+      max(horizon, slope_toward(street, column, row, to_sun.x * distance, to_sun.y * distance))
+  }
+
+  smoothstep(0.85, 0.35, horizon)
+}
+
+// The share of the sky that can be seen.
+fn openness(street: Street, column: Int, row: Int) -> F32 {
+  var hidden: F32 = 0
+  for (x, y) in [(14, 4), (-4, 14), (-14, -4), (4, -14), (5, 5), (-5, 5), (-5, -5), (5, -5)] {
+    hidden += saturate(slope_toward(street, column, row, F32(x), F32(y)))
+  }
+
+  1 - hidden / 8
+}
