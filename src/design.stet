@@ -23,22 +23,36 @@ pub Span is FromText {
 
 pub type Joint = Int where 0 <= it <= 20_000, "must be from 0 to 20000"
 
-pub data Design {
-  tile: Side = 2400,                            // the side of the square that repeats
-  pixels: Pixels = 1024,                        // the side of each picture, in pixels
-  length: Span = Span { low: 130, high: 220 },  // the stones' size along a course
-  width: Span = Span { low: 105, high: 135 },   // the stones' size across a course
-  joint: Joint = 8,                             // the narrowest gap between stones
-  seed: Int = 1,                                // another number gives another street
+// Each pattern has its usual stones: oblong setts for rows, and cubes for fans.
+pub table Pattern | length: Span                 | width: Span {
+  rows            | Span { low: 130, high: 220 } | Span { low: 105, high: 135 }
+  fans            | Span { low: 80, high: 110 }  | Span { low: 85, high: 105 }
 }
-  where 5 * (max(length.high, width.high) + joint) <= tile,
-    "--tile must be at least five times the largest stone and its joint"
+
+pub data Design {
+  pattern: Pattern = :rows,  // how the stones are laid
+  tile: Side = 2400,         // the side of the square that repeats
+  pixels: Pixels = 1024,     // the side of each picture, in pixels
+  length: Span? = none,      // the stones' size along a course (130-220 in rows, 80-110 in fans)
+  width: Span? = none,       // their size across a course (105-135 in rows, 85-105 in fans)
+  joint: Joint = 8,          // the narrowest gap between stones
+  seed: Int = 1,             // another number gives another street
+}
+  where 5 * (max((length else pattern.length).high, (width else pattern.width).high) + joint)
+      <= tile, "--tile must be at least five times the largest stone and its joint"
 
 pub Design is cli.Cli {
-  tile as "--tile MM", length as "--length MM-MM", width as "--width MM-MM", joint as "--joint MM"
+  pattern as "--pattern",
+  tile as "--tile MM",
+  length as "--length MM-MM",
+  width as "--width MM-MM",
+  joint as "--joint MM"
 }
 
 pub fn Design.frame(self) -> Tile { Tile { mm: @tile, pixels: @pixels } }
+
+pub fn Design.lengths(self) -> Span { @length else @pattern.length }
+pub fn Design.widths(self) -> Span { @width else @pattern.width }
 
 // The room that stones of these sizes take up, with a joint each.
 pub fn Design.with_joint(self, span: Span) -> Sizes {

@@ -34,7 +34,7 @@ pub data Spot {
 pub fn Ground.new(design: Design, paving: Paving) -> Ground {
   tile = design.frame()
   var rng = random.stream(design.seed, 1)
-  size = F32(min(design.length.high, design.width.high))
+  size = F32(min(design.lengths().high, design.widths().high))
   Ground {
     tile,
     centers: paving.stones.map(stone => stone.center),

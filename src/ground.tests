@@ -1,4 +1,4 @@
-import ./design { Span }
+import ./design { Pattern, Span }
 import ./layout
 import ./tile { ticks }
 
@@ -13,8 +13,11 @@ fn Ground.sample(self, paving: Paving, point: Point) -> Spot {
 }
 
 // The two places are on opposite edges, and a quarter of a micrometer apart once the tile repeats.
-test "the ground at one edge runs on at the other, on the same stone" (seed: Int) {
-  design = Design { ..yard, seed }
+test "the ground at one edge runs on at the other, on the same stone" (
+  pattern: Pattern,
+  seed: Int,
+) {
+  design = Design { ..yard, pattern, seed }
   paving = layout.pave(design)
   ground = Ground(design, paving)
   var on_stone = 0

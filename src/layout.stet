@@ -2,6 +2,7 @@
 import random { Rng }
 import shading { vec2 }
 import ./design { Design }
+import ./fans
 import ./noise { Noise }
 import ./paving { Paving, fit }
 import ./rows
@@ -10,9 +11,13 @@ import ./tile { Tile }
 
 pub fn pave(design: Design) -> Paving {
   var rng = random.new(design.seed)
-  lengths = design.with_joint(design.length)
-  widths = design.with_joint(design.width)
-  var blanks = rows.blanks(design.tile, lengths, widths, edit rng)
+  lengths = design.with_joint(design.lengths())
+  widths = design.with_joint(design.widths())
+  var blanks = match design.pattern {
+    :rows => rows.blanks(design.tile, lengths, widths, edit rng)
+    :fans => fans.blanks(design.tile, lengths, widths, edit rng)
+  }
+
   loosen(edit blanks, design.frame(), F32(max(lengths.high, widths.high)), edit rng)
   fit(blanks, design.frame(), F32(design.joint))
 }

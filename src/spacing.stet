@@ -5,6 +5,8 @@ pub type Length = Int where 1 <= it <= 1_000_000
 
 pub data Sizes { low: Length, high: Length } where low <= high
 
+pub fn Sizes.middle(self) -> Length { (@low + @high) / 2 }
+
 pub fn Sizes.fits(self, count: Int, total: Length) -> Bool {
   count * @low <= total <= count * @high
 }

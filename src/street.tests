@@ -1,4 +1,4 @@
-import ./design { Span }
+import ./design { Pattern, Span }
 
 // How much the pixels differ between each column and the next, and then each row and the next.
 fn steps(grid: Grid<u16>) -> (List<Int>, List<Int>) {
@@ -34,7 +34,7 @@ fn Street.channel(self, of: fn(Texel) -> u8) -> Grid<u16> {
 }
 
 test "no picture has a seam" {
-  street = build(Design { ..close_up, seed: each(1..=4) })
+  street = build(Design { ..close_up, pattern: each(Pattern.all), seed: each(1..=2) })
   expect_no_seam(street.heights)
   expect_no_seam(street.channel(texel => texel.color.le_bytes()[1]))
   expect_no_seam(street.channel(texel => texel.roughness))
