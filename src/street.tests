@@ -1,4 +1,6 @@
+import shading { vec2 }
 import ./design { Pattern, Span }
+import ./tile { Point }
 
 // How much the pixels differ between each column and the next, and then each row and the next.
 fn steps(grid: Grid<u16>) -> (List<Int>, List<Int>) {
@@ -58,4 +60,49 @@ test "the pictures match: joints are low and rough, and stones are high and smoo
 
   expect crowns.size > 2 * joints.size
   expect crowns.sum() / crowns.size > joints.sum() / joints.size + 6000
+}
+
+type Extent = Int where 10 <= it <= 400
+
+// Any mix of stones and joints, on a tile that's from the smallest allowed to twice that.
+fn odd_design(pattern: Pattern, sizes: [Extent; 4], joint: u8, room: u8, seed: Int) -> Design {
+  length = Span { low: min(sizes[0], sizes[1]), high: max(sizes[0], sizes[1]) }
+  width = Span { low: min(sizes[2], sizes[3]), high: max(sizes[2], sizes[3]) }
+  smallest = max(5 * (max(length.high, width.high) + joint), 100)
+  Design { pattern, tile: smallest + smallest * room / 255, pixels: 24, length, width, joint, seed }
+}
+
+test "any stones can be laid, and no joint is narrower than asked" (
+  pattern: Pattern,
+  sizes: [Extent; 4],
+  joint: u8,
+  room: u8,
+  seed: Int,
+) {
+  design = odd_design(pattern, sizes, joint, room, seed)
+  tile = build(design).tile
+  paving = layout.pave(design)
+  for row in 0..tile.pixels {
+    for column, owner in paving.owners(tile, row) {
+      number = owner else continue
+      angle = F32(row * tile.pixels + column)
+      step = tile.point_at(vec2(angle.cos(), angle.sin()).scale(0.999 * F32(joint)))
+      here = tile.pixel(column, row)
+      near = Point { x: here.x + step.x, y: here.y + step.y }
+      expect (paving.stones.find_where(stone => stone.covers(near)) else number) == number
+    }
+  }
+}
+
+test "stones cover most of the street" {
+  for (joint, least_percent) in [(0, 93), (8, 78), (20, 62)] {
+    design = Design { pattern: each(Pattern.all), pixels: 100, joint }
+    paving = layout.pave(design)
+    var covered = 0
+    for row in 0..100 {
+      covered += paving.owners(design.frame(), row).count(owner => owner is not none)
+    }
+
+    expect covered >= least_percent * 100
+  }
 }
