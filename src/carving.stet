@@ -70,7 +70,8 @@ fn chip_on(outline: Outline, size: F32, edit rng: Rng) -> Chip {
   }
 }
 
-pub fn Carving.face(self, at: Vec2, flaws: Flaws) -> Face {
+// `polish` goes from 0 to 1 as wheels grind the crown flat.
+pub fn Carving.face(self, at: Vec2, flaws: Flaws, polish: F32) -> Face {
   var bite: F32 = 0
   for chip in @chips {
     inside = 1 - (at - chip.center).length() / chip.radius + 0.35 * flaws.ragged
@@ -82,8 +83,9 @@ pub fn Carving.face(self, at: Vec2, flaws: Flaws) -> Face {
   edge = 1 - (1 - saturate(depth / @shoulder)).powi(3)
   spread = vec2(at.dot(@axis), at.dot(@axis.perpendicular())).over(@half_size)
   crown = 1 - @dome * spread.length_squared() + @tilt.dot(spread) + 0.16 * flaws.lumps
+  worn = mix(crown, min(crown, 0.7), 0.65 * polish)
   Face {
-    height: @rise * edge * max(crown, 0) * (1 - bite),
+    height: @rise * edge * max(worn, 0) * (1 - bite),
     depth,
     chipped: smoothstep(0, 0.05, bite),
   }

@@ -22,6 +22,10 @@ pub Span is FromText {
 }
 
 pub type Joint = Int where 0 <= it <= 20_000, "must be from 0 to 20000"
+pub type TrackWidth = Int where 1 <= it <= 100_000, "must be from 1 to 100000"
+
+// A deeper track would go below the height picture's black.
+pub type TrackDepth = Int where 0 <= it <= 30, "must be from 0 to 30"
 
 // Each pattern has its usual stones: oblong setts for rows, and cubes for fans.
 pub table Pattern | length: Span                 | width: Span {
@@ -31,22 +35,34 @@ pub table Pattern | length: Span                 | width: Span {
 
 pub data Design {
   pattern: Pattern = :rows,  // how the stones are laid
-  tile: Side = 2400,         // the side of the square that repeats
-  pixels: Pixels = 1024,     // the side of each picture, in pixels
-  length: Span? = none,      // the stones' size along a course (130-220 in rows, 80-110 in fans)
-  width: Span? = none,       // their size across a course (105-135 in rows, 85-105 in fans)
-  joint: Joint = 8,          // the narrowest gap between stones
-  seed: Int = 1,             // another number gives another street
+  tile: Side = 2400,  // the side of the square that repeats
+  pixels: Pixels = 1024,  // the side of each picture, in pixels
+  length: Span? = none,  // the stones' size along a course (130-220 in rows, 80-110 in fans)
+  width: Span? = none,  // their size across a course (105-135 in rows, 85-105 in fans)
+  joint: Joint = 8,  // the narrowest gap between stones
+  track: List<Int> = [],  // a cart track's distance from the left edge (two tracks by default)
+  track_width: TrackWidth = 520,  // how wide each track is
+  track_depth: TrackDepth = 11,  // how far the tracks have sunk, or 0 for a new street
+  seed: Int = 1,  // another number gives another street
 }
-  where 5 * (max((length else pattern.length).high, (width else pattern.width).high) + joint)
-      <= tile, "--tile must be at least five times the largest stone and its joint"
+  where has_room(tile, length else pattern.length, width else pattern.width, joint),
+    "--tile must be at least five times the largest stone and its joint",
+    track.all(place => 0 <= place <= tile), "--track must be from 0 to the tile's side"
+
+// With this much room, no stone can reach around the tile to meet itself.
+fn has_room(tile: Side, length: Span, width: Span, joint: Joint) -> Bool {
+  5 * (max(length.high, width.high) + joint) <= tile
+}
 
 pub Design is cli.Cli {
   pattern as "--pattern",
   tile as "--tile MM",
   length as "--length MM-MM",
   width as "--width MM-MM",
-  joint as "--joint MM"
+  joint as "--joint MM",
+  track as "--track MM",
+  track_width as "--track-width MM",
+  track_depth as "--track-depth MM"
 }
 
 pub fn Design.frame(self) -> Tile { Tile { mm: @tile, pixels: @pixels } }

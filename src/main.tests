@@ -53,6 +53,8 @@ test "lay refuses what it can't do" with scenarios {
     expect_refusal("lay out --pixels 0", 2, "--pixels: must be from 1 to 16384")
     expect_refusal("lay out --length 200-100", 2, "a range such as 120-180")
     expect_refusal("lay out --tile 1000", 2, "at least five times the largest stone")
+    expect_refusal("lay out --track 2401", 2, "--track must be from 0")
+    expect_refusal("lay out --track-depth 31", 2, "must be from 0 to 30")
     expect_refusal("lay note {small}", 1, "note")
   })
 }

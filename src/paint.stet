@@ -12,6 +12,7 @@ const granites: List<Rgb> = [
 ].map(hex => srgb(u32(hex)))
 
 const fresh_break = srgb(0xb4afa6)
+const tire_marks = srgb(0x55565a)
 const dirt = srgb(0x3f372e)
 const sand = srgb(0x6b5f4e)
 
@@ -52,11 +53,13 @@ fn Painter.stone_finish(self, point: Point, spot: Spot, stain: F32) -> Finish {
 
   // Dirt clings to the flanks, and feet keep the crowns clean.
   grime = 0.6 * smoothstep(0.75, 0, spot.crown + 0.35 * mottle)
+
+  // Iron tires darken and polish the crowns, but can't reach into a chip.
+  rubbed = spot.polish * smoothstep(0.35, 0.7, spot.crown) * (1 - spot.chipped)
+  unworn = mix(0.56, 0.7, share_of(spot.variant, 1)) + 0.12 * flecks + 0.15 * spot.chipped
   Finish {
-    color: (body * brightness).mix(dirt, grime),
-    roughness: saturate(
-      mix(0.56, 0.7, share_of(spot.variant, 1)) + 0.12 * flecks + 0.15 * spot.chipped + 0.3 * grime
-    ),
+    color: (body * brightness).mix(tire_marks, 0.35 * rubbed).mix(dirt, grime),
+    roughness: saturate(unworn - 0.27 * rubbed + 0.3 * grime),
   }
 }
 

@@ -1,5 +1,5 @@
 import shading { vec2 }
-import ./design { Pattern, Span }
+import ./design { Pattern, Span, TrackDepth }
 import ./tile { Point }
 
 // How much the pixels differ between each column and the next, and then each row and the next.
@@ -27,6 +27,8 @@ fn expect_no_seam(grid: Grid<u16>) {
 const close_up = Design {
   tile: 600,
   pixels: 240,
+  track: [20],
+  track_width: 200,
   length: Span { low: 80, high: 110 },
   width: Span { low: 70, high: 90 },
 }
@@ -77,9 +79,10 @@ test "any stones can be laid, and no joint is narrower than asked" (
   sizes: [Extent; 4],
   joint: u8,
   room: u8,
+  track_depth: TrackDepth,
   seed: Int,
 ) {
-  design = odd_design(pattern, sizes, joint, room, seed)
+  design = Design { ..odd_design(pattern, sizes, joint, room, seed), track_depth }
   tile = build(design).tile
   paving = layout.pave(design)
   for row in 0..tile.pixels {
@@ -105,4 +108,16 @@ test "stones cover most of the street" {
 
     expect covered >= least_percent * 100
   }
+}
+
+test "a track is lower and shinier than a new street, and leaves the rest alone" {
+  (worn, new) = (build(close_up), build(Design { ..close_up, track_depth: 0 }))
+  var gain = 0
+  for row in 0..close_up.pixels {
+    expect worn.heights.at(8, row) + 5000 < new.heights.at(8, row)
+    gain += Int(new.texels.at(8, row).roughness) - worn.texels.at(8, row).roughness
+    expect worn.heights.at(128, row) == new.heights.at(128, row)
+  }
+
+  expect gain / close_up.pixels > 20
 }

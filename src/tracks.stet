@@ -1,0 +1,49 @@
+// The ruts that carts have worn along the street, from the top of the picture to the bottom.
+import random { Rng }
+import shading { smoothstep }
+import ./design { Design }
+import ./noise { Noise }
+import ./tile { Point, Tile, step_between }
+
+// A rut this many millimeters deep has had enough traffic to polish its stones fully.
+const polished_at: F32 = 8
+
+pub type Tracks { tile: Tile, middles: List<i32>, width: F32, depth: F32, meander: Noise }
+
+pub data Wear {
+  sunk: F32,    // in millimeters
+  polish: F32,  // from 0 to 1
+}
+
+pub fn Tracks.new(design: Design, edit rng: Rng) -> Tracks {
+  tile = design.frame()
+  places: List<Int> = if design.track.is_empty() {
+    [tile.mm / 4, tile.mm * 3 / 4]
+  } else {
+    design.track
+  }
+
+  Tracks {
+    tile,
+    middles: places.map(mm => tile.to_ticks(F32(mm))),
+    width: F32(design.track_width),
+    depth: F32(design.track_depth),
+    meander: Noise(tile, 1100, edit rng),
+  }
+}
+
+pub fn Tracks.wear(self, point: Point) -> Wear {
+  // Carts sway, and all their wheels sway together.
+  on_middle_line = Point { x: 0, y: point.y }
+  sway = @tile.to_ticks(0.12 * @width * @meander.at(on_middle_line))
+  var share: F32 = 0
+  for middle in @middles {
+    distance = F32(step_between(middle + sway, point.x).abs()) * @tile.mm_per_tick()
+    share = max(share, smoothstep(@width / 2, 0, distance))
+  }
+
+  Wear {
+    sunk: @depth * share * (0.85 + 0.15 * @meander.at(point, 1)),
+    polish: smoothstep(0, 0.8, share) * min(@depth / polished_at, 1),
+  }
+}
