@@ -4,6 +4,18 @@ import ./tile { Pixels }
 // The cells go row by row from the top left.
 pub data Grid<T> { side: Pixels, cells: List<T> } where cells.size == side * side
 
+// The steps to the eight pixels around one.
+pub const neighbors: [(Int, Int); 8] = [
+  (-1, -1),
+  (0, -1),
+  (1, -1),
+  (-1, 0),
+  (1, 0),
+  (-1, 1),
+  (0, 1),
+  (1, 1),
+]
+
 // The position in `cells` of a pixel of the endless street.
 pub fn index_of(side: Pixels, column: Int, row: Int) -> Size {
   claim result < side * side
