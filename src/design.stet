@@ -27,6 +27,8 @@ pub type TrackWidth = Int where 1 <= it <= 100_000, "must be from 1 to 100000"
 // A deeper track would go below the height picture's black.
 pub type TrackDepth = Int where 0 <= it <= 30, "must be from 0 to 30"
 
+pub type Rain = F64 where 0 <= it <= 1000, "must be from 0 to 1000"
+
 // Each pattern has its usual stones: oblong setts for rows, and cubes for fans.
 pub table Pattern | length: Span                 | width: Span {
   rows            | Span { low: 130, high: 220 } | Span { low: 105, high: 135 }
@@ -43,6 +45,7 @@ pub data Design {
   track: List<Int> = [],  // a cart track's distance from the left edge (two tracks by default)
   track_width: TrackWidth = 520,  // how wide each track is
   track_depth: TrackDepth = 11,  // how far the tracks have sunk, or 0 for a new street
+  rain: Rain = 1.2,  // the rain that's left standing, which gathers in the low places
   seed: Int = 1,  // another number gives another street
 }
   where has_room(tile, length else pattern.length, width else pattern.width, joint),
@@ -62,7 +65,8 @@ pub Design is cli.Cli {
   joint as "--joint MM",
   track as "--track MM",
   track_width as "--track-width MM",
-  track_depth as "--track-depth MM"
+  track_depth as "--track-depth MM",
+  rain as "--rain MM"
 }
 
 pub fn Design.frame(self) -> Tile { Tile { mm: @tile, pixels: @pixels } }

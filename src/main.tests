@@ -29,6 +29,7 @@ test "lay saves pictures of one size, and shine is the negative of roughness" wi
     header = "P6\n# tile 1200 mm\n48 48\n65535\n"
     expect saved("out/height.ppm").starts_with(header)
     expect saved("out/height.ppm").size == header.size + 48 * 48 * 6
+    expect samples("out/puddle.ppm", 65_535).size == 48 * 48 * 6
     expect samples("out/color.ppm", 255).size == 48 * 48 * 3
     expect samples("out/shine.ppm", 255)
       == samples("out/roughness.ppm", 255).map(level => 255 - level)
@@ -55,6 +56,7 @@ test "lay refuses what it can't do" with scenarios {
     expect_refusal("lay out --tile 1000", 2, "at least five times the largest stone")
     expect_refusal("lay out --track 2401", 2, "--track must be from 0")
     expect_refusal("lay out --track-depth 31", 2, "must be from 0 to 30")
+    for rain in ["-1", "nan", "1e9"] { expect_refusal("lay out --rain {rain}", 2, "--rain") }
     expect_refusal("lay note {small}", 1, "note")
   })
 }

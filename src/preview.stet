@@ -1,32 +1,47 @@
 // The street from above in afternoon sun, so that the artist can judge it without a game engine.
 // It's lit from the saved maps alone, and repeats as they do.
 import parallel
+import random
 import shading { Rgb, Rgba, Vec3, mix, rgb, saturate, smoothstep, vec2, vec3 }
+import ./noise { Noise }
 import ./street { Street }
 
 const to_sun: Vec3 = vec3(-0.62, -0.5, 0.6).normalize_or_zero()
 const halfway: Vec3 = (to_sun + vec3(0, 0, 1)).normalize_or_zero()
 const sunlight = rgb(1.45, 1.28, 1.02)
 const skylight = rgb(0.42, 0.48, 0.58)
+const blue_sky = rgb(0.3, 0.5, 0.85)
+const white_cloud = rgb(1.1, 1.15, 1.2)
 
 // A packed color for each pixel.
 pub fn render(street: Street) -> List<u32> {
   side = street.tile.pixels
-  parallel.filled_by(side * side, i => light(street, i % side, i / side).opaque().to_packed())
+  var rng = random.new(1)
+  clouds = Noise(street.tile, 600, edit rng)
+  parallel.filled_by(
+    side * side,
+    i => light(street, clouds, i % side, i / side).opaque().to_packed(),
+  )
 }
 
-fn light(street: Street, column: Int, row: Int) -> Rgb {
+fn light(street: Street, clouds: Noise, column: Int, row: Int) -> Rgb {
   texel = street.texels.at(column, row)
   normal = normal_at(street, column, row)
   sun = sunlight * (saturate(normal.dot(to_sun)) * unshaded(street, column, row))
-  sky = skylight * openness(street, column, row)
+  open = openness(street, column, row)
+  sky = skylight * open
   gloss = 1 - F32(texel.roughness) / 255
   glint = gloss.powi(2) * saturate(normal.dot(halfway)).pow(mix(4, 90, gloss.powi(2)))
-  Rgba.from_packed(texel.color).rgb().times(sun + sky) + sun * (0.5 * glint)
+  ground = Rgba.from_packed(texel.color).rgb().times(sun + sky)
+  if street.terrain.depths.at(column, row) == 0 { return ground + sun * (0.5 * glint) }
+
+  // Water is level, so it mirrors the sky whatever lies below.
+  cloud = smoothstep(-0.4, 0.5, clouds.at(street.tile.pixel(column, row)))
+  ground.mix(blue_sky.mix(white_cloud, cloud), 0.2 * open)
 }
 
 fn height_mm(street: Street, column: Int, row: Int) -> F32 {
-  F32(street.heights.at(column, row)) / 1000
+  F32(street.terrain.heights.at(column, row)) / 1000
 }
 
 fn normal_at(street: Street, column: Int, row: Int) -> Vec3 {

@@ -6,14 +6,22 @@ import ./ground { Ground }
 import ./layout
 import ./paint { Painter, Texel }
 import ./tile { Tile }
+import ./water { Terrain }
+import ./wetting
 
-pub data Street {
-  tile: Tile,
-  heights: Grid<u16>,  // of the solid ground, in micrometers
-  texels: Grid<Texel>,
-}
+pub data Street { tile: Tile, terrain: Terrain, texels: Grid<Texel> }
 
 pub fn build(design: Design) -> Street {
+  tile = design.frame()
+  var (heights, texels) = dry_street(design)
+  rainfall = (design.rain * 1000).round().to_int() else panic("the rain is finite")
+  terrain = Terrain.after_rain(Grid { side: tile.pixels, cells: heights }, Size(rainfall))
+  wetting.soak(edit texels, terrain.depths, tile)
+  Street { tile, terrain, texels: Grid { side: tile.pixels, cells: texels } }
+}
+
+// Each pixel's height in micrometers, and its finish.
+fn dry_street(design: Design) -> (List<u16>, List<Texel>) {
   tile = design.frame()
   paving = layout.pave(design)
   ground = Ground(design, paving)
@@ -36,11 +44,7 @@ pub fn build(design: Design) -> Street {
     texels.extend(line.1)
   }
 
-  Street {
-    tile,
-    heights: Grid { side: tile.pixels, cells: heights },
-    texels: Grid { side: tile.pixels, cells: texels },
-  }
+  (heights, texels)
 }
 
 fn to_micrometers(mm: F32) -> u16 {

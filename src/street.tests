@@ -27,6 +27,7 @@ fn expect_no_seam(grid: Grid<u16>) {
 const close_up = Design {
   tile: 600,
   pixels: 240,
+  rain: 0,
   track: [20],
   track_width: 200,
   length: Span { low: 80, high: 110 },
@@ -38,8 +39,9 @@ fn Street.channel(self, of: fn(Texel) -> u8) -> Grid<u16> {
 }
 
 test "no picture has a seam" {
-  street = build(Design { ..close_up, pattern: each(Pattern.all), seed: each(1..=2) })
-  expect_no_seam(street.heights)
+  street = build(Design { ..close_up, rain: 1.2, pattern: each(Pattern.all), seed: each(1..=2) })
+  expect_no_seam(street.terrain.heights)
+  expect_no_seam(street.terrain.depths)
   expect_no_seam(street.channel(texel => texel.color.le_bytes()[1]))
   expect_no_seam(street.channel(texel => texel.roughness))
 }
@@ -53,9 +55,9 @@ test "the pictures match: joints are low and rough, and stones are high and smoo
       roughness = street.texels.at(column, row).roughness
       if owner is none {
         expect roughness > 230
-        joints.push(street.heights.at(column, row))
+        joints.push(street.terrain.heights.at(column, row))
       } else if roughness < 180 {
-        crowns.push(street.heights.at(column, row))
+        crowns.push(street.terrain.heights.at(column, row))
       }
     }
   }
@@ -114,10 +116,27 @@ test "a track is lower and shinier than a new street, and leaves the rest alone"
   (worn, new) = (build(close_up), build(Design { ..close_up, track_depth: 0 }))
   var gain = 0
   for row in 0..close_up.pixels {
-    expect worn.heights.at(8, row) + 5000 < new.heights.at(8, row)
+    expect worn.terrain.heights.at(8, row) + 5000 < new.terrain.heights.at(8, row)
     gain += Int(new.texels.at(8, row).roughness) - worn.texels.at(8, row).roughness
-    expect worn.heights.at(128, row) == new.heights.at(128, row)
+    expect worn.terrain.heights.at(128, row) == new.terrain.heights.at(128, row)
   }
 
   expect gain / close_up.pixels > 20
+}
+
+test "rain gathers in the track, shines just where it lies, and leaves the ground as it was" {
+  (dry, wet) = (build(close_up), build(Design { ..close_up, rain: 1.2 }))
+  expect wet.terrain.heights == dry.terrain.heights
+  expect dry.terrain.depths.cells.all(depth => depth == 0)
+  for i, depth in wet.terrain.depths.cells {
+    expect (depth > 0) == (wet.texels.cells[i].roughness < 16)
+  }
+
+  wet_pixels = [8, 128].map(column => {
+    List
+      .filled_by(close_up.pixels, row => wet.terrain.depths.at(column, row))
+      .count(depth => depth > 0)
+  })
+
+  expect wet_pixels[0] > 2 * wet_pixels[1]
 }

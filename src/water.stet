@@ -1,0 +1,90 @@
+// Ground with puddles on it. The only way to make one checks that its water is at rest, and the
+// rules about puddles are proved from that.
+import ./grid { Grid, index_of }
+import ./rain
+
+// Both are in micrometers.
+pub type Terrain { pub readonly heights: Grid<u16>, pub readonly depths: Grid<u16> }
+  claim is_at_rest(@heights, @depths)
+
+pub fn Terrain.after_rain(take heights: Grid<u16>, rainfall: Size) -> Terrain {
+  claim result.heights == old heights
+
+  depths = rain.fall(heights, rainfall)
+  if not is_at_rest(heights, depths) { panic("the rain has come to rest") }
+  Terrain { heights, depths }
+}
+
+// No wet pixel has a lower surface beside it, whether that's of water or of ground.
+fn is_at_rest(heights: Grid<u16>, depths: Grid<u16>) -> Bool {
+  heights.side == depths.side and every row in 0..heights.side {
+    every column in 0..heights.side { stays(heights, depths, column, row) }
+  }
+}
+
+fn stays(heights: Grid<u16>, depths: Grid<u16>, column: Int, row: Int) -> Bool {
+  level = Int(heights.at(column, row)) + depths.at(column, row)
+  depths.at(column, row) == 0 or every y in row - 1..=row + 1 {
+    every x in column - 1..=column + 1 { Int(heights.at(x, y)) + depths.at(x, y) >= level }
+  }
+}
+
+// A pixel of the endless street.
+pub data Place { column: i32, row: i32 }
+
+pub spec fn Terrain.ground(self, place: Place) -> Int { @heights.at(place.column, place.row) }
+pub spec fn Terrain.depth(self, place: Place) -> Int { @depths.at(place.column, place.row) }
+pub spec fn Terrain.surface(self, place: Place) -> Int { @ground(place) + @depth(place) }
+
+// Each step is to one of the eight pixels around, and may be onto another tile.
+pub spec fn is_walk(path: [Place]) -> Bool {
+  path.size > 0 and every i in 1..path.size { are_neighbors(path[i - 1], path[i]) }
+}
+
+pub spec fn are_neighbors(a: Place, b: Place) -> Bool {
+  -1 <= a.column - b.column <= 1 and -1 <= a.row - b.row <= 1
+}
+
+// Wherever you can wade without leaving the water, its surface is at the same height.
+pub proof fn puddles_are_level(terrain: Terrain, path: [Place]) {
+  require is_walk(path) and every place in path { terrain.depth(place) > 0 }
+
+  claim terrain.surface(path[path.size - 1]) == terrain.surface(path[0])
+
+  if path.size > 1 {
+    puddles_are_level(terrain, path[..path.size - 1])
+    nothing_lower_beside(terrain, path[path.size - 2], path[path.size - 1])
+    nothing_lower_beside(terrain, path[path.size - 1], path[path.size - 2])
+  }
+}
+
+// Any way that water could take from a puddle, without climbing to its surface's height, ends at a
+// place that's already filled to that height.
+pub proof fn puddles_cannot_drain(terrain: Terrain, path: [Place]) {
+  require is_walk(path)
+  require every place in path { terrain.ground(place) < terrain.surface(path[0]) }
+
+  claim terrain.surface(path[path.size - 1]) == terrain.surface(path[0])
+
+  if path.size > 1 {
+    puddles_cannot_drain(terrain, path[..path.size - 1])
+    nothing_lower_beside(terrain, path[path.size - 2], path[path.size - 1])
+    nothing_lower_beside(terrain, path[path.size - 1], path[path.size - 2])
+  }
+}
+
+proof fn nothing_lower_beside(terrain: Terrain, wet: Place, other: Place) {
+  require are_neighbors(wet, other) and terrain.depth(wet) > 0
+
+  claim terrain.surface(other) >= terrain.surface(wet)
+
+  side = terrain.heights.side
+  (column, row) = (Int(wet.column).floor_mod(side), Int(wet.row).floor_mod(side))
+  (x, y) = (column + other.column - wet.column, row + other.row - wet.row)
+  prove stays(terrain.heights, terrain.depths, column, row)
+  prove index_of(side, column, row) == index_of(side, wet.column, wet.row)
+  prove x.floor_mod(side) == Int(other.column).floor_mod(side)
+  prove y.floor_mod(side) == Int(other.row).floor_mod(side)
+  prove index_of(side, x, y) == index_of(side, other.column, other.row)
+  prove Int(terrain.heights.at(x, y)) + terrain.depths.at(x, y) >= terrain.surface(wet)
+}
