@@ -1,7 +1,7 @@
 # Notes
 
 ## Open questions
-- **Where does water drain to, on a tile with no edge?** Nowhere but downhill: the street has no gutter, so all the rain stays on it, and `--rain` is the water that's left standing. "Can't drain" is taken to mean that water could reach no lower place without first climbing.
+- **Where does water drain to, on a tile with no edge?** Nowhere but downhill: the street has no gutter, so the rain stays on it until it dries. "Can't drain" is taken to mean that water could reach no lower place without first climbing.
 - **Roughness or shine?** The spec names both. They are each other's negative, and both are written.
 - **Does the height picture include the water?** No. A wheel rolls on the bottom of a puddle, so the height picture is the solid ground, and the puddle picture is the depth of water above it.
 

@@ -45,7 +45,7 @@ pub data Design {
   track: List<Int> = [],  // a cart track's distance from the left edge (two tracks by default)
   track_width: TrackWidth = 520,  // how wide each track is
   track_depth: TrackDepth = 11,  // how far the tracks have sunk, or 0 for a new street
-  rain: Rain = 1.2,  // the rain that's left standing, which gathers in the low places
+  rain: Rain = 1.2,  // rainfall, which gathers in the low places
   seed: Int = 1,  // another number gives another street
 }
   where has_room(tile, length else pattern.length, width else pattern.width, joint),

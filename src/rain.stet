@@ -6,8 +6,9 @@ import ./grid { Grid }
 // Water above the height picture's white runs off over the curb.
 const curb = 65_535
 
-// The depth of water on each pixel, after `rainfall` has fallen on each. All are in micrometers.
-pub fn fall(heights: Grid<u16>, rainfall: Size) -> Grid<u16> {
+// The depth of water on each pixel, after `rainfall` has fallen on each, and every pool's surface
+// has then sunk by `drying`. All are in micrometers.
+pub fn fall(heights: Grid<u16>, rainfall: Size, drying: u16 = 0) -> Grid<u16> {
   found = basins.find(heights)
   pools = share_out(found, rainfall)
 
@@ -23,7 +24,7 @@ pub fn fall(heights: Grid<u16>, rainfall: Size) -> Grid<u16> {
   for pixel, height in heights.cells {
     pool = pools[found.pit_of[pixel]] else panic("every pit is in a pool")
     floor = floors[pool.basin]
-    level = min((pool.water + floor.total_height) / floor.area, curb)
+    level = min((pool.water + floor.total_height) / floor.area - drying, curb)
     depths.push(u16(max(level - height, 0)))
   }
 

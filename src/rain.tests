@@ -1,7 +1,7 @@
 // The depths along one row of a landscape whose rows are all the same.
-fn depths_across(row: [u16], rainfall: Size) -> List<u16> {
+fn depths_across(row: [u16], rainfall: Size, drying: u16 = 0) -> List<u16> {
   cells = List.filled_by(row.size * row.size, i => row[i % row.size])
-  copy fall(Grid { side: row.size, cells }, rainfall).cells[..row.size]
+  copy fall(Grid { side: row.size, cells }, rainfall, drying).cells[..row.size]
 }
 
 test "rain fills its own pit, then spills to the next, and then the two rise as one" {
@@ -15,6 +15,10 @@ test "rain fills its own pit, then spills to the next, and then the two rise as 
 test "what spills stops in the first pit that it comes to" {
   // The pit at 700 holds 10 of its 80. The rest goes to the pit at 300, and not to the deeper one.
   expect depths_across([900, 700, 710, 300, 600, 0, 950, 990], 40) == [0, 10, 0, 190, 0, 120, 0, 0]
+}
+
+test "drying lowers every pool alike, and shallow ones vanish" {
+  expect depths_across([900, 400, 500, 0, 910, 950], 50, drying: 120) == [0, 0, 0, 80, 0, 0]
 }
 
 test "a puddle lies across the tile's edge" {

@@ -9,13 +9,17 @@ import ./tile { Tile }
 import ./water { Terrain }
 import ./wetting
 
+// How far each puddle has dried since the rain, in micrometers. Without this, every pore of every
+// stone would hold a speck of water.
+const drying = 1200
+
 pub data Street { tile: Tile, terrain: Terrain, texels: Grid<Texel> }
 
 pub fn build(design: Design) -> Street {
   tile = design.frame()
   var (heights, texels) = dry_street(design)
   rainfall = (design.rain * 1000).round().to_int() else panic("the rain is finite")
-  terrain = Terrain.after_rain(Grid { side: tile.pixels, cells: heights }, Size(rainfall))
+  terrain = Terrain.after_rain(Grid { side: tile.pixels, cells: heights }, Size(rainfall), drying)
   wetting.soak(edit texels, terrain.depths, tile)
   Street { tile, terrain, texels: Grid { side: tile.pixels, cells: texels } }
 }

@@ -7,10 +7,10 @@ import ./rain
 pub type Terrain { pub readonly heights: Grid<u16>, pub readonly depths: Grid<u16> }
   claim is_at_rest(@heights, @depths)
 
-pub fn Terrain.after_rain(take heights: Grid<u16>, rainfall: Size) -> Terrain {
+pub fn Terrain.after_rain(take heights: Grid<u16>, rainfall: Size, drying: u16 = 0) -> Terrain {
   claim result.heights == old heights
 
-  depths = rain.fall(heights, rainfall)
+  depths = rain.fall(heights, rainfall, drying)
   if not is_at_rest(heights, depths) { panic("the rain has come to rest") }
   Terrain { heights, depths }
 }

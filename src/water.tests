@@ -14,8 +14,8 @@ type Side = Int where 1 <= it <= 8
 // A small `unit` of height gives ties and flats, and a large one reaches the curb.
 test "rain comes to rest on any ground" (side: Side, land: [u8; 64], unit: u8, rainfall: u16) {
   cells = land[..side * side].map(height => u16(height) * (u16(unit) + 2))
-  for amount in [rainfall, rainfall % 100] {
-    terrain = Terrain.after_rain(Grid { side, cells }, amount)
+  for (amount, drying) in [(rainfall, 0), (rainfall % 100, 0), (rainfall % 100, 30)] {
+    terrain = Terrain.after_rain(Grid { side, cells }, amount, u16(drying))
     expect is_at_rest(terrain.heights, terrain.depths)
   }
 }
