@@ -15,6 +15,8 @@ const fresh_break = srgb(0xb4afa6)
 const tire_marks = srgb(0x55565a)
 const dirt = srgb(0x3f372e)
 const sand = srgb(0x6b5f4e)
+const old_moss = srgb(0x33421c)
+const young_moss = srgb(0x6b7c30)
 
 pub data Finish {
   color: Rgb,      // with no light or shadow in it
@@ -38,9 +40,16 @@ pub fn Painter.finish(self, point: Point, spot: Spot) -> Finish {
   stain = @stains.at(point)
   grit = 0.6 * @crystals.at(point) + 0.3 * @flecks.at(point)
   joint = Finish { color: dirt.mix(sand, saturate(0.45 + 0.6 * stain + grit)), roughness: 0.95 }
-  if spot.stone == 0 { return joint }
+  bare = if spot.stone == 0 {
+    joint
+  } else {
+    joint.mix(@stone_finish(point, spot, stain), spot.stone)
+  }
 
-  joint.mix(@stone_finish(point, spot, stain), spot.stone)
+  if spot.moss == 0 { return bare }
+
+  green = old_moss.mix(young_moss, saturate(0.4 + 0.6 * @mottle.at(point) + 1.3 * grit))
+  bare.mix(Finish { color: green, roughness: 1 }, spot.moss)
 }
 
 fn Painter.stone_finish(self, point: Point, spot: Spot, stain: F32) -> Finish {

@@ -28,6 +28,7 @@ const close_up = Design {
   tile: 600,
   pixels: 240,
   rain: 0,
+  moss: 0,
   track: [20],
   track_width: 200,
   length: Span { low: 80, high: 110 },
@@ -39,7 +40,8 @@ fn Street.channel(self, of: fn(Texel) -> u8) -> Grid<u16> {
 }
 
 test "no picture has a seam" {
-  street = build(Design { ..close_up, rain: 1.2, pattern: each(Pattern.all), seed: each(1..=2) })
+  street =
+    build(Design { ..close_up, rain: 1.2, moss: 50, pattern: each(Pattern.all), seed: each(1..=2) })
   expect_no_seam(street.terrain.heights)
   expect_no_seam(street.terrain.depths)
   expect_no_seam(street.channel(texel => texel.color.le_bytes()[1]))
@@ -139,4 +141,27 @@ test "rain gathers in the track, shines just where it lies, and leaves the groun
   })
 
   expect wet_pixels[0] > 2 * wet_pixels[1]
+}
+
+test "moss fills joints and never lowers the ground, and keeps off the crowns and the track" {
+  bare = build(close_up)
+  var greens = List<Int>()
+  for moss in [30, 60, 100] {
+    mossy = build(Design { ..close_up, moss })
+    var grown = 0
+    for i, height in bare.terrain.heights.cells {
+      gain = Int(mossy.terrain.heights.cells[i]) - height
+      expect 0 <= gain <= 6501
+      if i % close_up.pixels == 8 or bare.texels.cells[i].roughness < 150 { expect gain == 0 }
+      if gain > 1500 {
+        [red, green, blue, _] = mossy.texels.cells[i].color.le_bytes()
+        expect green > red > blue
+        grown += 1
+      }
+    }
+
+    greens.push(grown)
+  }
+
+  expect 0 < greens[0] < greens[1] < greens[2]
 }

@@ -1,0 +1,31 @@
+// Where moss grows: in patches, low down between the stones, and not where wheels pass.
+import random { Rng }
+import shading { mix, saturate, smoothstep }
+import ./design { Design }
+import ./noise { Noise }
+import ./tile { Point }
+
+pub type Moss { amount: F32, thickest: F32, patches: Noise, clumps: Noise, tufts: Noise }
+
+pub fn Moss.new(design: Design, edit rng: Rng) -> Moss {
+  tile = design.frame()
+  smallest = F32(min(design.lengths().low, design.widths().low))
+  Moss {
+    amount: F32(design.moss) / 100,
+    // Small stones stand less high, and a thick cushion would bury them.
+    thickest: min(0.05 * smallest, 6.5),
+    patches: Noise(tile, 520, edit rng),
+    clumps: Noise(tile, 60, edit rng),
+    tufts: Noise(tile, 9, edit rng),
+  }
+}
+
+// How far above the sand the moss reaches, in millimeters. It covers any stone that's lower.
+pub fn Moss.thickness(self, point: Point, polish: F32) -> F32 {
+  if @amount == 0 { return 0 }
+
+  tufts = @tufts.at(point)
+  favor = 0.6 * @patches.at(point) + 0.35 * @clumps.at(point) + 0.15 * tufts
+  growth = smoothstep(0, 0.3, favor + mix(-0.4, 0.55, @amount) - 1.7 * polish)
+  @thickest * growth * saturate(0.75 + 0.45 * tufts)
+}
