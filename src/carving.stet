@@ -43,14 +43,14 @@ pub fn Carving.of(stone: Stone, tile: Tile, edit rng: Rng) -> Carving? {
   size = 2 * min(half_size.x, half_size.y)
   outline = try Outline.of(stone, tile, size * between(edit rng, 0.09, 0.24))
   var chips = List<Chip>()
-  for _ in 0..rng.between(1, 6) { chips.push(chip_on(outline, size, edit rng)) }
+  for _ in 0..rng.between(2, 7) { chips.push(chip_on(outline, size, edit rng)) }
   Carving {
     outline,
     axis,
     half_size,
     rise: min(size * 0.12, tallest_rise) * between(edit rng, 0.8, 1.15),
-    shoulder: size * between(edit rng, 0.09, 0.15),
-    dome: between(edit rng, 0.15, 0.32),
+    shoulder: size * between(edit rng, 0.1, 0.18),
+    dome: between(edit rng, 0.22, 0.42),
     tilt: vec2(between(edit rng, -0.15, 0.15), between(edit rng, -0.12, 0.12)),
     chips,
     variant: rng.next(),
@@ -65,7 +65,7 @@ fn chip_on(outline: Outline, size: F32, edit rng: Rng) -> Chip {
   slide = outward.perpendicular().scale(size * between(edit rng, -0.3, 0.3))
   Chip {
     center: corner + outward.scale(outline.radius) + slide,
-    radius: size * between(edit rng, 0.14, 0.36),
+    radius: size * between(edit rng, 0.16, 0.4),
     depth: between(edit rng, 0.35, 0.9),
   }
 }
@@ -79,10 +79,10 @@ pub fn Carving.face(self, at: Vec2, flaws: Flaws, polish: F32) -> Face {
   }
 
   // Flaws and chips only ever take stone away, so it stays inside its cuts.
-  depth = @outline.depth(at) - @shoulder * (0.22 * saturate(0.2 + flaws.ragged) + 0.35 * bite)
+  depth = @outline.depth(at) - @shoulder * (0.22 * saturate(0.2 + flaws.ragged) + 0.45 * bite)
   edge = 1 - (1 - saturate(depth / @shoulder)).powi(3)
   spread = vec2(at.dot(@axis), at.dot(@axis.perpendicular())).over(@half_size)
-  crown = 1 - @dome * spread.length_squared() + @tilt.dot(spread) + 0.16 * flaws.lumps
+  crown = 1 - @dome * spread.length_squared() + @tilt.dot(spread) + 0.2 * flaws.lumps
   worn = mix(crown, min(crown, 0.7), 0.65 * polish)
   Face {
     height: @rise * edge * max(worn, 0) * (1 - bite),

@@ -42,11 +42,11 @@ pub data Design {
   pixels: Pixels = 1024,  // the side of each picture, in pixels
   length: Span? = none,  // the stones' size along a course (130-220 in rows, 80-110 in fans)
   width: Span? = none,  // their size across a course (105-135 in rows, 85-105 in fans)
-  joint: Joint = 8,  // the narrowest gap between stones
+  joint: Joint = 6,  // the narrowest gap between stones
   track: List<Int> = [],  // a cart track's distance from the left edge (two tracks by default)
   track_width: TrackWidth = 520,  // how wide each track is
-  track_depth: TrackDepth = 11,  // how far the tracks have sunk, or 0 for a new street
-  rain: Rain = 1.2,  // rainfall, which gathers in the low places
+  track_depth: TrackDepth = 12,  // how far the tracks have sunk, or 0 for a new street
+  rain: Rain = 1,  // rainfall, which gathers in the low places
   moss: Percent = 45,  // about how much of the joints is mossy, away from the tracks
   seed: Int = 1,  // another number gives another street
 }

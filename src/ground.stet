@@ -10,9 +10,9 @@ import ./tile { Point, Tile }
 import ./tracks { Tracks }
 
 // Heights are in millimeters, and have to fit the height picture's range of 0 to 65.535. The sand
-// is within 5 of this level, or up to 30 lower in a track, and no stone stands more than 22
+// is within 7 of this level, or up to 30 lower in a track, and no stone stands more than 21
 // above it.
-const sand_level: F32 = 38
+const sand_level: F32 = 37
 
 pub type Ground {
   tile: Tile,
@@ -59,7 +59,7 @@ pub fn Ground.new(design: Design, paving: Paving) -> Ground {
 // `owner` is the number of the stone that covers the place, if any does.
 pub fn Ground.at(self, point: Point, owner: Int?) -> Spot {
   wear = @tracks.wear(point)
-  sand = sand_level + 3.2 * @swells.at(point) + 1.2 * @hollows.at(point) - wear.sunk
+  sand = sand_level + 4.5 * @swells.at(point) + 1.5 * @hollows.at(point) - wear.sunk
   bare = @above_sand(point, owner, wear.polish)
   moss = @moss.thickness(point, wear.polish)
   above_stone = moss - max(bare.height, 0)

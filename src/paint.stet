@@ -8,15 +8,14 @@ import ./tile { Point }
 
 // A quarry's stones are mostly of the first colors, with a few of the last.
 const granites: List<Rgb> = [
-  0x8b8884, 0x7b7d82, 0x948b80, 0x6c6e73, 0x9c958a, 0x8f7a70, 0x57595e, 0xa08a72,
+  0x8b8884, 0x7c7d7f, 0x948b80, 0x6f7072, 0x9c958a, 0x877a74, 0x5f6063, 0x988b79,
 ].map(hex => srgb(u32(hex)))
 
-const fresh_break = srgb(0xb4afa6)
 const tire_marks = srgb(0x55565a)
-const dirt = srgb(0x3f372e)
-const sand = srgb(0x6b5f4e)
-const old_moss = srgb(0x33421c)
-const young_moss = srgb(0x6b7c30)
+const dirt = srgb(0x39342e)
+const sand = srgb(0x675f52)
+const old_moss = srgb(0x2f3a1e)
+const young_moss = srgb(0x5e6c35)
 
 pub data Finish {
   color: Rgb,      // with no light or shadow in it
@@ -32,7 +31,7 @@ pub fn Painter.new(design: Design) -> Painter {
     stains: Noise(tile, 420, edit rng),
     mottle: Noise(tile, 55, edit rng),
     flecks: Noise(tile, 13, edit rng),
-    crystals: Noise(tile, 3.6, edit rng),
+    crystals: Noise(tile, 5.2, edit rng),
   }
 }
 
@@ -48,7 +47,7 @@ pub fn Painter.finish(self, point: Point, spot: Spot) -> Finish {
 
   if spot.moss == 0 { return bare }
 
-  green = old_moss.mix(young_moss, saturate(0.4 + 0.6 * @mottle.at(point) + 1.3 * grit))
+  green = old_moss.mix(young_moss, saturate(0.4 + 0.6 * @mottle.at(point) + 0.9 * grit))
   bare.mix(Finish { color: green, roughness: 1 }, spot.moss)
 }
 
@@ -56,9 +55,9 @@ fn Painter.stone_finish(self, point: Point, spot: Spot, stain: F32) -> Finish {
   mottle = @mottle.at(point, spot.variant)
   flecks = @flecks.at(point, spot.variant)
   crystals = @crystals.at(point, spot.variant)
-  speckle = mix(0.25, 0.7, share_of(spot.variant, 0))
+  speckle = mix(0.2, 0.55, share_of(spot.variant, 0))
   brightness = 1 + 0.4 * mottle + 0.3 * flecks + speckle * crystals + 0.15 * stain
-  body = rock_color(spot.variant).mix(fresh_break, 0.16 * spot.chipped)
+  body = rock_color(spot.variant) * (1 + 0.25 * spot.chipped)
 
   // Dirt clings to the flanks, and feet keep the crowns clean.
   grime = 0.6 * smoothstep(0.75, 0, spot.crown + 0.35 * mottle)

@@ -10,8 +10,8 @@ const to_sun: Vec3 = vec3(-0.62, -0.5, 0.6).normalize_or_zero()
 const halfway: Vec3 = (to_sun + vec3(0, 0, 1)).normalize_or_zero()
 const sunlight = rgb(1.45, 1.28, 1.02)
 const skylight = rgb(0.42, 0.48, 0.58)
-const blue_sky = rgb(0.3, 0.5, 0.85)
-const white_cloud = rgb(1.1, 1.15, 1.2)
+const blue_sky = rgb(0.2, 0.42, 0.8)
+const white_cloud = rgb(0.85, 1, 1.2)
 
 // A packed color for each pixel.
 pub fn render(street: Street) -> List<u32> {
@@ -33,11 +33,15 @@ fn light(street: Street, clouds: Noise, column: Int, row: Int) -> Rgb {
   gloss = 1 - F32(texel.roughness) / 255
   glint = gloss.powi(2) * saturate(normal.dot(halfway)).pow(mix(4, 90, gloss.powi(2)))
   ground = Rgba.from_packed(texel.color).rgb().times(sun + sky)
-  if street.terrain.depths.at(column, row) == 0 { return ground + sun * (0.5 * glint) }
+  depth = F32(street.terrain.depths.at(column, row)) / 1000
+  if depth == 0 { return ground + sun * (0.5 * glint) }
 
-  // Water is level, so it mirrors the sky whatever lies below.
+  // Water is level, so it mirrors the sky, except in a narrow joint, where it mirrors the stones.
   cloud = smoothstep(-0.4, 0.5, clouds.at(street.tile.pixel(column, row)))
-  ground.mix(blue_sky.mix(white_cloud, cloud), 0.2 * open)
+  ground.mix(
+    blue_sky.mix(white_cloud, cloud),
+    0.2 * smoothstep(-0.5, 2.5, depth) * smoothstep(0.6, 1, open + depth / 30),
+  )
 }
 
 fn height_mm(street: Street, column: Int, row: Int) -> F32 {
