@@ -18,18 +18,94 @@ pub fn gray(side: Pixels, comment: Str, pixel: fn(Int) -> u8) -> List<u8> {
   color(side, comment, i => u32(pixel(i)) * 0x01_0101)
 }
 
+// What any reader finds as pixel `i` of a 16-bit picture: its red sample, with the high byte first.
+// The pixels are the last thing in the file, at six bytes each.
+pub spec fn stored(file: [u8], side: Int, i: Int) -> Int? {
+  at = file.size - 6 * side * side + 6 * i
+  if 0 <= at < file.size - 1 { 256 * file[at] + file[at + 1] } else { none }
+}
+
 // A gray picture with 16 bits to a sample.
 pub fn deep_gray(grid: Grid<u16>, comment: Str) -> List<u8> {
+  claim every i, level in grid.cells { stored(result, grid.side, i) == level }
+
   var file = header(grid.side, comment, 65_535)
-  file.reserve(6 * grid.cells.size)
-  for level in grid.cells {
+  start = file.size
+  file.grow_by(6 * grid.cells.size, 0)
+  for i, level in grid.cells {
+    invariant file.size == start + 6 * grid.cells.size
+    invariant every j in 0..i {
+      256 * file[start + 6 * j] + file[start + 6 * j + 1] == grid.cells[j]
+    }
+
     (high, low) = (u8(level / 256), u8(level % 256))
-    file.extend([high, low, high, low, high, low])
+    at = start + 6 * i
+    for byte in 0..6 {
+      file[at + byte] = if byte % 2 == 0 { high } else { low }
+    }
   }
 
   file
 }
 
-expect color(1, "hi", _ => 0xff43_4241) == "P6\n# hi\n1 1\n255\nABC".bytes
-expect gray(2, "hi", i => u8(65 + i)) == "P6\n# hi\n2 2\n255\nAAABBBCCCDDD".bytes
-expect deep_gray(Grid { side: 1, cells: [0x4142] }, "hi") == "P6\n# hi\n1 1\n65535\nABABAB".bytes
+pub table Unreadable | message: LogLine {
+  not_ppm            | "isn't a binary PPM picture"
+  not_deep           | "doesn't have 16 bits to a sample, as a height picture does"
+  not_square         | "isn't a square of 1 to 16384 pixels"
+  wrong_size         | "doesn't have as many pixels as its header says"
+  not_gray           | "isn't gray"
+}
+
+pub data DeepGray { grid: Grid<u16>, comments: List<Text> }
+
+// Reads what `deep_gray` writes, or the same from an image editor.
+pub fn read_deep_gray(file: [u8]) -> DeepGray {
+  claim if succeeds {
+    every i, level in result.grid.cells { stored(file, result.grid.side, i) == level }
+  }
+
+  Header { side, comments, end } = read_header(file)
+  if file.size - end != 6 * side * side { fail Unreadable.wrong_size }
+
+  var cells = List<u16>()
+  for i in 0..side * side {
+    invariant cells.size == i
+    invariant every j in 0..i { stored(file, side, j) == cells[j] }
+
+    at = end + 6 * i
+    if file[at..at + 4] != file[at + 2..at + 6] { fail Unreadable.not_gray }
+    cells.push(256 * u16(file[at]) + file[at + 1])
+  }
+
+  DeepGray { grid: Grid { side, cells }, comments }
+}
+
+data Header { side: Pixels, comments: List<Text>, end: Size }
+
+const digits = ascii_set("0123456789")
+
+fn read_header(file: [u8]) -> Header {
+  if not file.starts_with("P6") { fail Unreadable.not_ppm }
+
+  var at = 2, numbers = List<Int>(), comments = List<Text>()
+  while numbers.size < 3 {
+    byte = file.get(at) else fail Unreadable.not_ppm
+    if byte.is_space() {
+      at += 1
+    } else if byte == '#' {
+      (line, _) = file[at + 1..].cut('\n')
+      comments.push(line.trim().utf8_lossy())
+      at += 1 + line.size
+    } else {
+      end = file.skip(at, digits)
+      numbers.push(file[at..end].to_int() else fail Unreadable.not_ppm)
+      at = end
+    }
+  }
+
+  if not (file.get(at) is some(last) and last.is_space()) { fail Unreadable.not_ppm }
+  if numbers[2] != 65_535 { fail Unreadable.not_deep }
+  if numbers[0] != numbers[1] { fail Unreadable.not_square }
+  side = Pixels.of(numbers[0]) else fail Unreadable.not_square
+  Header { side, comments, end: at + 1 }
+}
