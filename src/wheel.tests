@@ -1,0 +1,65 @@
+// Each pixel's height is 10 times its row, plus its column.
+const numbered = Grid { side: 10, cells: List.filled_by(100, i => u16(i)) }
+
+fn grounds(path: [(Coordinate, Coordinate)]) -> List<u16> {
+  trace(numbered, 100, path.map(((x, y)) => Waypoint { x, y })).map(bump => bump.ground)
+}
+
+test "a path takes each pixel once, around corners and over the edges" {
+  expect grounds([(35, 5), (35, 25), (55, 25)]) == [3, 13, 23, 24, 25]
+  expect grounds([(85, 85), (115, 115)]) == [88, 99, 0, 11]
+  expect grounds([(5, 0), (-11, 0)]) == [0, 9, 8]
+  expect grounds([(5, 5), (6, 6), (5, 5)]) == [0]
+}
+
+test "distance is measured along the path" {
+  bumps = trace(numbered, 100, [
+    Waypoint { x: 0, y: 0 },
+    Waypoint { x: 30, y: 40 },
+    Waypoint { x: 30, y: 20 },
+  ])
+  expect bumps.map(bump => bump.distance) == [0, 12.5, 25, 37.5, 50, 60, 70]
+}
+
+test "a path ends at its last waypoint, and skips no pixel" (from: (i8, i8), to: (i8, i8)) {
+  bumps = trace(numbered, 100, [from, to].map(((x, y)) => Waypoint { x, y }))
+  expect bumps.last()?.ground == numbered.at(Int(to.0).floor_div(10), Int(to.1).floor_div(10))
+  for i in 1..bumps.size {
+    across = (bumps[i].column - bumps[i - 1].column).floor_mod(10)
+    down = (bumps[i].row - bumps[i - 1].row).floor_mod(10)
+    expect across is 0 | 1 | 9 and down is 0 | 1 | 9 and (across, down) != (0, 0)
+  }
+}
+
+// A pixel every 10 mm.
+fn profile(heights: [u16]) -> List<Bump> {
+  List.filled_by(heights.size, i => Bump {
+    distance: F64(10 * i),
+    column: i,
+    row: 0,
+    ground: heights[i],
+  })
+}
+
+test "a large wheel bridges a joint that a small one drops into" {
+  bumps = profile([20_000, 20_000, 0, 20_000])
+  expect wheel_height(bumps, 2, 0) == 0 and wheel_height(bumps, 2, 9) == 0
+  expect wheel_height(bumps, 2, 26) == 18_000  // The sides of the triangle are 10, 24 and 26.
+  expect wheel_height(bumps, 1, 26) == 20_000
+}
+
+test "the wheel touches the ground, and no ground is inside it" (heights: [u16; 30], size: u8) {
+  bumps = profile(heights)
+  radius = F64(size) * 2
+  for at, below in bumps {
+    axle = F64(wheel_height(bumps, at, Int(size) * 2)) / 1000 + radius
+    gaps = bumps
+      .filter(bump => (bump.distance - below.distance).abs() <= radius)
+      .map(
+        bump => axle
+          - (radius.powi(2) - (bump.distance - below.distance).powi(2)).sqrt()
+          - F64(bump.ground) / 1000
+      )
+    expect gaps.all(gap => gap > -0.001) and gaps.any(gap => gap < 0.001)
+  }
+}
