@@ -1,5 +1,5 @@
 // These tests run the real main on a simulated machine.
-import server/scenarios { CommandResult, read_file_bytes, run_command }
+import server/scenarios { CommandResult, read_file_bytes, run_command, write_file }
 
 // A street that's quick to make.
 const small = "--tile 1200 --pixels 48"
@@ -58,5 +58,59 @@ test "lay refuses what it can't do" with scenarios {
     expect_refusal("lay out --track-depth 31", 2, "must be from 0 to 30")
     for rain in ["-1", "nan", "1e9"] { expect_refusal("lay out --rain {rain}", 2, "--rain") }
     expect_refusal("lay note {small}", 1, "note")
+  })
+}
+
+test "ride prints the very heights that lay saved" with scenarios {
+  with_tool(() => {
+    expect run_command("lay out {small} --pattern fans") == CommandResult {}
+    bytes = samples("out/height.ppm", 65_535)
+    result = run_command("ride out/height.ppm -300,10 900,2410 --radius 0")
+    expect result.exit_code == 0
+    lines = result.stdout.lines()
+    expect lines.size == 1 + 97
+    for step, line in lines[1..] {
+      (column, row) = ((36 + (step + 1) / 2) % 48, step % 48)
+      level = bytes.be16(6 * (48 * row + column)) else panic("the pixel is in the picture")
+      mm = (F64(level) / 1000).to_fixed(3)
+      expect line.ends_with(",{column},{row},{mm},{mm}")
+    }
+  })
+}
+
+// Its four heights are 16.705, 0.257, 0.514 and 16.962 mm.
+fn write_small_picture(path: Str) {
+  var file = copy "P6 2 2 65535\n".bytes
+  for byte in [65, 1, 2, 66] { file.grow_by(6, u8(byte)) }
+  write_file(path, file)
+}
+
+test "ride takes a picture that has lost its comment, if it's given the tile's size"
+    with scenarios {
+  with_tool(() => {
+    write_small_picture("edited.ppm")
+    expect_refusal("ride edited.ppm 0,0 50,0", 1, "so give --tile")
+    expect run_command("ride edited.ppm 0,0 50,0 50,50 --tile 100 --radius 130") == CommandResult {
+      stdout: """
+        distance_mm,column,row,ground_mm,wheel_mm
+        0.000,0,0,16.705,16.705
+        50.000,1,0,0.257,6.962
+        100.000,1,1,16.962,16.962
+
+        """,
+    }
+  })
+}
+
+test "ride refuses a wrong picture or path" with scenarios {
+  with_tool(() => {
+    expect run_command("lay out {small}") == CommandResult {}
+    expect_refusal("ride missing 0,0 0,9", 1, "no such file")
+    expect_refusal("ride note 0,0 0,9", 1, "isn't a binary PPM")
+    expect_refusal("ride out/color.ppm 0,0 0,9", 1, "16 bits")
+    expect_refusal("ride out/puddle.ppm 0,0 0,9", 1, "doesn't say its tile's size")
+    expect_refusal("ride out/height.ppm 0,0", 2, "at least two points")
+    expect_refusal("ride out/height.ppm 0,0 5", 2, "such as 600,0")
+    expect_refusal("ride out/height.ppm 0,0 0,1000001", 2, "such as 600,0")
   })
 }

@@ -7,6 +7,19 @@ pub type Coordinate = Int where -1_000_000 <= it <= 1_000_000
 
 pub data Waypoint { x: Coordinate, y: Coordinate }
 
+pub Waypoint is Shown {
+  fn text(self) -> Text { "{@x},{@y}" }
+}
+
+pub Waypoint is FromText {
+  misfit = "must be two whole numbers from -1000000 to 1000000, such as 600,0"
+
+  fn read(text: Str) -> Waypoint? {
+    (x, y) = text.cut(',')
+    Waypoint { x: try Coordinate.of(try x.to_int()), y: try Coordinate.of(try (try y).to_int()) }
+  }
+}
+
 pub type Radius = Int where 0 <= it <= 100_000, "must be from 0 to 100000"
 
 // One pixel of a path.

@@ -1,0 +1,53 @@
+// The bumps along a wheel path. They come from the saved height picture and from nothing else, so
+// the game's physics can't disagree with what it draws.
+import cli
+import ./ppm
+import ./tile { Side }
+import ./wheel { Bump, Radius, Waypoint }
+
+pub type Route = List<Waypoint> where it.size >= 2, "needs at least two points"
+
+pub data Ride {
+  radius: Radius = 300,  // of the wheel
+  tile: Side? = none,    // the tile's side (what the picture's header says, by default)
+}
+
+pub Ride is cli.Cli { radius as "--radius MM", tile as "--tile MM" }
+
+pub type NoScale {}
+
+// The comment by which a height picture gives its size.
+pub fn scale_comment(tile_mm: Side) -> Text { "tile {tile_mm} mm" }
+
+fn scale_in(comment: Str) -> Side? {
+  number = try (try comment.strip_prefix("tile ")).strip_suffix(" mm")
+  Side.of(try number.to_int())
+}
+
+pub fn Ride.bumps(self, picture: [u8], route: Route) -> List<Bump> {
+  // Each bump's height is the very number that the picture's bytes hold at its pixel.
+  claim if succeeds {
+    side = ppm.read_deep_gray(picture).grid.side
+    every bump in result {
+      ppm.stored(picture, side, bump.row * side + bump.column) == bump.ground
+    }
+  }
+
+  found = ppm.read_deep_gray(picture)
+  tile_mm = @tile else found.comments.filter_map(scale_in).first() else fail NoScale {}
+  wheel.trace(found.grid, tile_mm, route)
+}
+
+// Passes on the lines of a CSV table.
+pub fn Ride.write_table<E>(self, bumps: [Bump], add: fn([u8]) fails E) {
+  add("distance_mm,column,row,ground_mm,wheel_mm\n")
+  for at, bump in bumps {
+    wheel_mm = to_mm(wheel.wheel_height(bumps, at, @radius))
+    add("{bump.distance.to_fixed(3)},{bump.column},{bump.row},{to_mm(bump.ground)},{wheel_mm}\n")
+  }
+}
+
+fn to_mm(micrometers: Int) -> Text { "{micrometers / 1000}.{(micrometers % 1000).zero_pad(3)}" }
+
+expect [0, 7, 40_050, 65_535].map(to_mm) == ["0.000", "0.007", "40.050", "65.535"]
+expect scale_in(scale_comment(2400)) == 2400 and scale_in("tile 0 mm") is none
