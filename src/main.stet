@@ -15,10 +15,20 @@ type Command =
 Command is cli.Cli
 
 fn lay(folder: Path, design: Design) {
+  // A run that stops halfway leaves some pictures missing, and not a mix of two streets.
+  claim before io.save(_, _) { remove_pictures returned _ }
+
   io.make_folders(folder)
   made = street.build(design)
-  for picture in Picture.all { io.save("{folder}/{picture.name}.ppm", picture.encode(made)) }
+  remove_pictures(folder)
+  for picture in Picture.all { io.save(path_of(picture, folder), picture.encode(made)) }
 }
+
+fn remove_pictures(folder: Path) {
+  for picture in Picture.all { io.remove(path_of(picture, folder)) }
+}
+
+fn path_of(picture: Picture, folder: Path) -> Path { "{folder}/{picture.name}.ppm" }
 
 fn print_bumps(heights: Path, route: Route, options: Ride) {
   bumps = options.bumps(io.read(heights), route)

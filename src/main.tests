@@ -49,6 +49,18 @@ test "a seed repeats its street, and another seed doesn't" with scenarios {
   })
 }
 
+test "a run that fails leaves no mix of two streets" with scenarios {
+  // The last picture can't be replaced, since it's a folder.
+  files = [("out/color.ppm", "old"), ("out/preview.ppm/kept", ""), ("out/notes", "mine")]
+  scenarios.run(main, autostart: false, files: files.map(x => (x.0, x.1.bytes)), () => {
+    expect_refusal("lay out {small}", 1, "preview.ppm")
+    expect Picture.all.all(
+      picture => picture is :preview or read_file_bytes("out/{picture.name}.ppm") is none
+    )
+    expect saved("out/notes") == "mine".bytes
+  })
+}
+
 test "lay refuses what it can't do" with scenarios {
   with_tool(() => {
     expect_refusal("lay out --pixels 0", 2, "--pixels: must be from 1 to 16384")
