@@ -17,6 +17,10 @@ fn samples(path: Str, brightest: Int) -> List<u8> {
   copy (rest else panic("{path} has the wrong header"))
 }
 
+fn level_at(deep_samples: [u8], x: Int, y: Int) -> Int {
+  deep_samples.be16(6 * (48 * y.floor_mod(48) + x.floor_mod(48))) else panic("it's in the picture")
+}
+
 fn expect_refusal(arguments: Str, exit_code: Int, message: Str) {
   result = run_command(arguments)
   expect result.exit_code == exit_code and result.stdout == ""
@@ -45,6 +49,25 @@ test "a seed repeats its street, and another seed doesn't" with scenarios {
     for picture in Picture.all {
       expect saved("a/{picture.name}.ppm") == saved("b/{picture.name}.ppm")
       expect saved("a/{picture.name}.ppm") != saved("c/{picture.name}.ppm")
+    }
+  })
+}
+
+test "in the saved pictures, no water has a lower place beside it" with scenarios {
+  with_tool(() => {
+    options = "--pattern {each("rows", "fans")} --rain {each("0.5", "3", "1000")}"
+    expect run_command("lay out {small} {options}") == CommandResult {}
+    (heights, depths) = (samples("out/height.ppm", 65_535), samples("out/puddle.ppm", 65_535))
+    expect depths.any(byte => byte > 0)
+    for y in 0..48 {
+      for x in 0..48 {
+        if level_at(depths, x, y) == 0 { continue }
+        surface = level_at(heights, x, y) + level_at(depths, x, y)
+        for i in 0..9 {
+          (near_x, near_y) = (x + i % 3 - 1, y + i / 3 - 1)
+          expect level_at(heights, near_x, near_y) + level_at(depths, near_x, near_y) >= surface
+        }
+      }
     }
   })
 }
@@ -83,8 +106,7 @@ test "ride prints the very heights that lay saved" with scenarios {
     expect lines.size == 1 + 97
     for step, line in lines[1..] {
       (column, row) = ((36 + (step + 1) / 2) % 48, step % 48)
-      level = bytes.be16(6 * (48 * row + column)) else panic("the pixel is in the picture")
-      mm = (F64(level) / 1000).to_fixed(3)
+      mm = (F64(level_at(bytes, column, row)) / 1000).to_fixed(3)
       expect line.ends_with(",{column},{row},{mm},{mm}")
     }
   })

@@ -1,7 +1,27 @@
 #!/bin/sh
-# Runs the built program, $PROGRAM, with its default options.
+# Runs the built program, $PROGRAM, at full size. PIXELS sets another size.
 set -eu
+pixels=${PIXELS:-2048}
 
-"$PROGRAM" lay street
-test "$(head -n 3 street/height.ppm | tail -n 1)" = "1024 1024"
-"$PROGRAM" lay --help | grep -q -- --joint
+"$PROGRAM" lay street --pattern fans --pixels "$pixels"
+for name in color height roughness shine puddle preview; do
+  test "$(head -n 3 "street/$name.ppm" | tail -n 1)" = "$pixels $pixels"
+done
+
+# One tile's length down a track visits every row, and ends on the pixel that it began on.
+"$PROGRAM" ride street/height.ppm 600,0 600,2400 > bumps.csv
+test "$(wc -l < bumps.csv)" -eq $((pixels + 2))
+test "$(sed -n 2p bumps.csv | cut -d, -f2-4)" = "$(tail -n 1 bumps.csv | cut -d, -f2-4)"
+
+# Its heights are the picture's own bytes.
+header=$(head -n 4 street/height.ppm | wc -c)
+awk 'NR % 97 == 2' bumps.csv | while IFS=, read -r _ column row ground _; do
+  stored=$(od -An -tu1 -N2 -j $((header + 6 * (row * pixels + column))) street/height.ppm |
+    awk '{ printf "%.3f", ($1 * 256 + $2) / 1000 }')
+  test "$stored" = "$ground"
+done
+
+# The longest straight path, over a tile with thousands of stones.
+"$PROGRAM" lay square --tile 12000 --pixels 512
+"$PROGRAM" ride square/height.ppm -1000000,-1000000 1000000,1000000 > long.csv
+tail -n 1 long.csv | grep -q '^28284'
