@@ -13,3 +13,15 @@
 5. A wheel path uses exactly the heights stored in the height picture.
 6. The pictures match: a pixel is the same spot of the same street in all of them.
 7. The same options and seed always give the same street.
+
+## Other rules
+- Stone sizes are those before fitting and chipping, which change them a little. If no mix of the chosen sizes closes a course, its stones are all stretched or squeezed alike.
+- The tile is at least five times the largest stone and its joint, and no stone is under 10 mm.
+- A whole number of fans spans the tile, each about eleven stones wide. Their courses thin toward the ends, down to half the chosen width, and the stones there are shorter too.
+- `--joint` is the narrowest gap. A splinter that fitting leaves too thin to carve becomes sand.
+- Without `--track`, tracks lie at a quarter and three quarters of the tile. `--track-depth` is at most 30 mm, to fit the height picture, and a rut's depth varies by up to a third along its length.
+- Moss is part of the ground: it's in the height picture, it holds back water, and a wheel rides on it.
+- Water flows to any of the eight pixels around it. After the rain, each puddle dries by 1.2 mm, so shallower ones vanish. Water above 65.535 mm runs off.
+- A waypoint stands for the pixel that it's in, and distances are measured between those pixels' middles. The wheel has no width, and feels only the pixels of its path.
+- `lay` replaces its own six pictures in the folder and nothing else. If it fails while saving, some are missing, but those that remain are of one street.
+- The exit code is 2 for a wrong command line, and 1 for a file that can't be read, understood or saved.
