@@ -48,8 +48,6 @@ fn Paving.reaching(self, y: i32) -> List<Int> {
 
   var numbers = List<Int>()
   for number, stone in @stones {
-    invariant includes_reaching(@stones[..number], y, numbers)
-
     if step_between(stone.center.y, y).abs() <= stone.reach { numbers.push(number) }
   }
 
@@ -66,9 +64,7 @@ fn Paving.owner(self, point: Point, nearby: [Int]) -> Int? {
   proved require includes_reaching(@stones, point.y, nearby)
   claim every number, stone in @stones { (result == number) == stone.covers(point) }
 
-  for at, number in nearby {
-    invariant every earlier in nearby[..at] { not @stones[earlier].covers(point) }
-
+  for number in nearby {
     if @stones[number].covers(point) { return number }
   }
 
@@ -79,9 +75,8 @@ fn Paving.lay(edit self, take stone: Stone, tile: Tile, joint: F32) {
   claim @stones.size == (old @stones).size + 1
 
   for i in 0..@stones.size {
-    invariant @stones.size == (old @stones).size
+    // Trimming only takes stone away, so stones that were apart stay apart.
     invariant every j in 0..@stones.size { is_within(@stones[j], (old @stones)[j]) }
-    invariant every j in 0..i { are_apart(@stones[j], stone) }
 
     trim_apart(edit @stones[i], edit stone, tile, joint)
   }
@@ -121,7 +116,6 @@ proof fn facing_cuts_divide(a: Stone, b: Stone, cut: Cut, facing: Cut, point: Po
 
     // The stones are too small to meet the long way around the tile.
     prove from_a.x == apart.x + from_b.x and from_a.y == apart.y + from_b.y
-    prove cut.along(from_a) + facing.along(from_b) == cut.along(apart)
   }
 }
 

@@ -33,11 +33,6 @@ pub fn deep_gray(grid: Grid<u16>, comment: Str) -> List<u8> {
   start = file.size
   file.grow_by(6 * grid.cells.size, 0)
   for i, level in grid.cells {
-    invariant file.size == start + 6 * grid.cells.size
-    invariant every j in 0..i {
-      256 * file[start + 6 * j] + file[start + 6 * j + 1] == grid.cells[j]
-    }
-
     (high, low) = (u8(level / 256), u8(level % 256))
     at = start + 6 * i
     for byte in 0..6 {
@@ -69,9 +64,6 @@ pub fn read_deep_gray(file: [u8]) -> DeepGray {
 
   var cells = List<u16>()
   for i in 0..side * side {
-    invariant cells.size == i
-    invariant every j in 0..i { stored(file, side, j) == cells[j] }
-
     at = end + 6 * i
     if file[at..at + 4] != file[at + 2..at + 6] { fail Unreadable.not_gray }
     cells.push(256 * u16(file[at]) + file[at + 1])

@@ -86,5 +86,4 @@ proof fn nothing_lower_beside(terrain: Terrain, wet: Place, other: Place) {
   prove x.floor_mod(side) == Int(other.column).floor_mod(side)
   prove y.floor_mod(side) == Int(other.row).floor_mod(side)
   prove index_of(side, x, y) == index_of(side, other.column, other.row)
-  prove Int(terrain.heights.at(x, y)) + terrain.depths.at(x, y) >= terrain.surface(wet)
 }

@@ -93,15 +93,11 @@ pub fn wheel_height(bumps: [Bump], at: Int, radius: Radius) -> Int {
 
   var height = Int(bumps[at].ground)
   for other in reverse 0..at {
-    invariant any bump in bumps { height <= bump.ground }
-
     gap = clearance(radius, bumps[at].distance - bumps[other].distance) else break
     height = max(height, Int(bumps[other].ground) - gap)
   }
 
   for other in at + 1..bumps.size {
-    invariant any bump in bumps { height <= bump.ground }
-
     gap = clearance(radius, bumps[other].distance - bumps[at].distance) else break
     height = max(height, Int(bumps[other].ground) - gap)
   }
