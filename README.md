@@ -42,7 +42,7 @@ Proved:
 - No picture is saved until removing the old ones has succeeded.
 
 Checked on every run, which stops before saving anything if the check fails:
-- No wet pixel has a lower surface beside it. From that it's proved that every puddle is level, and that water could reach no lower place without first climbing to the height of its own surface.
+- No wet pixel has a lower surface beside it. From that it's proved that every puddle is level, and that water could reach no lower surface without first climbing to the height of its own surface.
 - Every height fits the height picture.
 
 Only tested:

@@ -19,6 +19,7 @@ pub const neighbors: [(Int, Int); 8] = [
 // The position in `cells` of a pixel of the endless street.
 pub fn index_of(side: Pixels, column: Int, row: Int) -> Size {
   claim result < side * side
+  claim (result % side - column).floor_mod(side) == 0 and (result / side - row).floor_mod(side) == 0
 
   row.floor_mod(side) * side + column.floor_mod(side)
 }
