@@ -1,5 +1,4 @@
 // The hollows of a landscape that wraps, and how they join as water rises in them.
-import arrays
 import graph { UnionFind }
 import ./grid { Grid, index_of, neighbors }
 
@@ -37,8 +36,11 @@ pub fn find(heights: Grid<u16>) -> Basins {
   for pixel in lowest_first {
     height = heights.cells[pixel]
     (column, row) = (Int(pixel) % heights.side, Int(pixel) / heights.side)
-    around = arrays.map(neighbors, ((x, y)) => index_of(heights.side, column + x, row + y))
-    var lowest: Size? = none
+    var around: [Size; 8] = [0; 8], lowest: Size? = none
+    for i, step in neighbors {
+      around[i] = index_of(heights.side, column + step.0, row + step.1)
+    }
+
     for other in around {
       if pit_of[other] == unvisited { continue }
       if lowest is some(best) and heights.cells[best] <= heights.cells[other] { continue }
