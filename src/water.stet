@@ -86,4 +86,7 @@ proof fn nothing_lower_beside(terrain: Terrain, wet: Place, other: Place) {
   prove x.floor_mod(side) == Int(other.column).floor_mod(side)
   prove y.floor_mod(side) == Int(other.row).floor_mod(side)
   prove index_of(side, x, y) == index_of(side, other.column, other.row)
+
+  // The check looked at the same two pixels on the first tile.
+  prove Int(terrain.heights.at(x, y)) + terrain.depths.at(x, y) >= terrain.surface(wet)
 }
