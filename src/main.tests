@@ -1,5 +1,7 @@
 // These tests run the real main on a simulated machine.
 import server/scenarios { CommandResult, read_file_bytes, run_command, write_file }
+import ./design { Pattern, Span }
+import ./preview
 
 // A street that's quick to make.
 const small = "--tile 1200 --pixels 48"
@@ -37,6 +39,123 @@ test "lay saves pictures of one size, and shine is the negative of roughness" wi
     expect samples("out/color.ppm", 255).size == 48 * 48 * 3
     expect samples("out/shine.ppm", 255)
       == samples("out/roughness.ppm", 255).map(level => 255 - level)
+  })
+}
+
+// The red, green and blue of a pixel of an 8-bit picture.
+fn rgb_at(samples: [u8], x: Int, y: Int) -> [u8] {
+  at = 3 * (48 * y.floor_mod(48) + x.floor_mod(48))
+  samples[at..at + 3]
+}
+
+test "each file holds its own map of the street that the options describe" with scenarios {
+  with_tool(() => {
+    pattern = each(Pattern.all)
+    stones = "--pattern {pattern.name} --length 70-130 --width 60-90 --joint 9"
+    tracks = "--track 50 --track 400 --track-width 180 --track-depth 17"
+    weather = "--rain 1.5 --moss 80"
+    expect run_command("lay out --tile 700 --pixels 48 {stones} {tracks} {weather} --seed 5")
+      == CommandResult {}
+    made = street.build(Design {
+      pattern,
+      tile: 700,
+      pixels: 48,
+      length: Span { low: 70, high: 130 },
+      width: Span { low: 60, high: 90 },
+      joint: 9,
+      track: [50, 400],
+      track_width: 180,
+      track_depth: 17,
+      rain: 1.5,
+      moss: 80,
+      seed: 5,
+    })
+
+    lit = preview.render(made)
+    (heights, depths) = (samples("out/height.ppm", 65_535), samples("out/puddle.ppm", 65_535))
+    (colors, previews) = (samples("out/color.ppm", 255), samples("out/preview.ppm", 255))
+    (roughness, shine) = (samples("out/roughness.ppm", 255), samples("out/shine.ppm", 255))
+    for y in 0..48 {
+      for x in 0..48 {
+        texel = made.texels.at(x, y)
+        expect level_at(heights, x, y) == made.terrain.heights.at(x, y)
+        expect level_at(depths, x, y) == made.terrain.depths.at(x, y)
+        expect rgb_at(colors, x, y) == texel.color.le_bytes()[..3]
+        expect rgb_at(previews, x, y) == lit[48 * y + x].le_bytes()[..3]
+        expect rgb_at(roughness, x, y).all(level => level == texel.roughness)
+        expect rgb_at(shine, x, y).all(level => level == 255 - texel.roughness)
+      }
+    }
+  })
+}
+
+test "in the saved pictures, rain darkens the street and shines just where it lies" with scenarios {
+  with_tool(() => {
+    options = "{small} --pattern {each("rows", "fans")}"
+    expect run_command("lay dry {options} --rain 0") == CommandResult {}
+    expect run_command("lay wet {options} --rain 1") == CommandResult {}
+    depths = samples("wet/puddle.ppm", 65_535)
+    (roughness, shine) = (samples("wet/roughness.ppm", 255), samples("wet/shine.ppm", 255))
+    (dry, wet) = (samples("dry/color.ppm", 255), samples("wet/color.ppm", 255))
+    var wet_pixels = 0
+    for y in 0..48 {
+      for x in 0..48 {
+        is_wet = level_at(depths, x, y) > 0
+        expect is_wet == (rgb_at(roughness, x, y)[0] < 16)
+        expect is_wet == (rgb_at(shine, x, y)[0] > 239)
+        if is_wet {
+          expect rgb_at(wet, x, y)[1] < rgb_at(dry, x, y)[1]
+          wet_pixels += 1
+        }
+      }
+    }
+
+    expect 100 < wet_pixels < 48 * 48 / 2
+  })
+}
+
+// How strongly a picture's green goes with the stones and joints of the height picture, when it's
+// laid on that in some way.
+fn likeness(heights: [u8], picture: [u8], laid: fn(Int, Int) -> (Int, Int)) -> Int {
+  var total = 0
+  for y in 0..48 {
+    for x in 0..48 {
+      around = [(-1, 0), (1, 0), (0, -1), (0, 1)]
+      relief = around.sum(((i, j)) => level_at(heights, x, y) - level_at(heights, x + i, y + j))
+      (column, row) = laid(x, y)
+      total += relief * rgb_at(picture, column, row)[1]
+    }
+  }
+
+  total
+}
+
+test "the saved pictures fit the height picture better than if moved, turned or mirrored"
+    with scenarios {
+  with_tool(() => {
+    options = "--pattern {each("rows", "fans")} --seed {each(1..=3)} --rain 0"
+    expect run_command("lay out {small} {options}") == CommandResult {}
+    heights = samples("out/height.ppm", 65_535)
+    for name in ["color", "shine", "preview"] {
+      picture = samples("out/{name}.ppm", 255)
+      others = [
+        likeness(heights, picture, (x, y) => (x - 1, y)),
+        likeness(heights, picture, (x, y) => (x + 1, y)),
+        likeness(heights, picture, (x, y) => (x, y - 1)),
+        likeness(heights, picture, (x, y) => (x, y + 1)),
+        likeness(heights, picture, (x, y) => (47 - x, y)),
+        likeness(heights, picture, (x, y) => (x, 47 - y)),
+        likeness(heights, picture, (x, y) => (47 - x, 47 - y)),
+        likeness(heights, picture, (x, y) => (y, x)),
+        likeness(heights, picture, (x, y) => (47 - y, x)),
+        likeness(heights, picture, (x, y) => (y, 47 - x)),
+        likeness(heights, picture, (x, y) => (47 - y, 47 - x)),
+      ]
+      as_saved = likeness(heights, picture, (x, y) => (x, y))
+
+      // Rows that are moved or mirrored sideways keep their long joints, and so over half of it.
+      for other in others { expect max(other, 0) < as_saved * 4 / 5 }
+    }
   })
 }
 
