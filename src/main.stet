@@ -18,6 +18,14 @@ fn lay(folder: Path, design: Design) {
   // A run that stops halfway leaves some pictures missing, and not a mix of two streets.
   claim before io.save(_, _) { remove_pictures returned _ }
 
+  // Only one street is made, and each file that's saved shows the map of it that its name says.
+  claim street.build.calls.size <= 1
+  claim before io.save(path, file) {
+    last street.build(design) returned built and any picture: Picture {
+      identical(path, path_of(picture, folder)) and picture.shows(built, file)
+    }
+  }
+
   io.make_folders(folder)
   made = street.build(design)
   remove_pictures(folder)
@@ -25,6 +33,12 @@ fn lay(folder: Path, design: Design) {
 }
 
 fn remove_pictures(folder: Path) {
+  claim if succeeds {
+    every picture: Picture {
+      any io.remove(path) returned _ { identical(path, path_of(picture, folder)) }
+    }
+  }
+
   for picture in Picture.all { io.remove(path_of(picture, folder)) }
 }
 

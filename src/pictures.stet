@@ -6,7 +6,25 @@ import ./street { Street }
 
 pub type Picture = color | height | roughness | shine | puddle | preview
 
+// The pictures match, since pixel `i` of each shows pixel `i` of the street. This says nothing of
+// the preview.
+pub spec fn Picture.shows(self, street: Street, file: [u8]) -> Bool {
+  side = street.tile.pixels
+  every i, texel in street.texels.cells {
+    match self {
+      :color => ppm.has_color(file, side, i, texel.color)
+      :height => ppm.stored(file, side, i) == street.terrain.heights.cells[i]
+      :roughness => ppm.has_gray(file, side, i, texel.roughness)
+      :shine => ppm.has_gray(file, side, i, 255 - texel.roughness)
+      :puddle => ppm.stored(file, side, i) == street.terrain.depths.cells[i]
+      :preview => true
+    }
+  }
+}
+
 pub fn Picture.encode(self, street: Street) -> List<u8> {
+  claim @shows(street, result)
+
   side = street.tile.pixels
   texels = street.texels.cells
   match self {

@@ -6,15 +6,42 @@ fn header(side: Pixels, comment: Str, brightest: Int) -> List<u8> {
   "P6\n# {comment}\n{side} {side}\n{brightest}\n".into_bytes()
 }
 
+// What any reader finds as pixel `i` of an 8-bit picture: its red, green and blue. The pixels are
+// the last thing in the file, at three bytes each.
+pub spec fn has_rgb(file: [u8], side: Int, i: Int, red: Int, green: Int, blue: Int) -> Bool {
+  at = file.size - 3 * side * side + 3 * i
+  0 <= at < file.size - 2 and file[at] == red and file[at + 1] == green and file[at + 2] == blue
+}
+
+pub spec fn has_color(file: [u8], side: Int, i: Int, packed: u32) -> Bool {
+  has_rgb(file, side, i, packed % 256, packed / 256 % 256, packed / 65_536 % 256)
+}
+
+pub spec fn has_gray(file: [u8], side: Int, i: Int, level: Int) -> Bool {
+  has_rgb(file, side, i, level, level, level)
+}
+
 // `pixel` gives each pixel's color in turn, with red in the low byte.
 pub fn color(side: Pixels, comment: Str, pixel: fn(Int) -> u32) -> List<u8> {
+  claim every i in 0..side * side { has_color(result, side, i, pixel(i)) }
+  claim result[..result.size - 3 * side * side] == header(side, comment, 255)
+
   var file = header(side, comment, 255)
-  file.reserve(3 * side * side)
-  for i in 0..side * side { file.extend(pixel(i).le_bytes()[..3]) }
+  start = file.size
+  file.grow_by(3 * side * side, 0)
+  for i in 0..side * side {
+    (at, packed) = (start + 3 * i, pixel(i))
+    file[at] = u8(packed % 256)
+    file[at + 1] = u8(packed / 256 % 256)
+    file[at + 2] = u8(packed / 65_536 % 256)
+  }
+
   file
 }
 
 pub fn gray(side: Pixels, comment: Str, pixel: fn(Int) -> u8) -> List<u8> {
+  claim every i in 0..side * side { has_gray(result, side, i, pixel(i)) }
+
   color(side, comment, i => u32(pixel(i)) * 0x01_0101)
 }
 
@@ -28,6 +55,7 @@ pub spec fn stored(file: [u8], side: Int, i: Int) -> Int? {
 // A gray picture with 16 bits to a sample.
 pub fn deep_gray(grid: Grid<u16>, comment: Str) -> List<u8> {
   claim every i, level in grid.cells { stored(result, grid.side, i) == level }
+  claim result[..result.size - 6 * grid.cells.size] == header(grid.side, comment, 65_535)
 
   var file = header(grid.side, comment, 65_535)
   start = file.size

@@ -14,6 +14,7 @@ import ./wetting
 const drying = 1200
 
 pub data Street { tile: Tile, terrain: Terrain, texels: Grid<Texel> }
+  where terrain.heights.side == tile.pixels, texels.side == tile.pixels
 
 pub fn build(design: Design) -> Street {
   tile = design.frame()
