@@ -232,8 +232,8 @@ test "ride prints the very heights that lay saved" with scenarios {
 }
 
 // Its four heights are 16.705, 0.257, 0.514 and 16.962 mm.
-fn write_small_picture(path: Str) {
-  var file = copy "P6 2 2 65535\n".bytes
+fn write_small_picture(path: Str, comment: Str = "") {
+  var file = "P6 {comment}2 2 65535\n".into_bytes()
   for byte in [65, 1, 2, 66] { file.grow_by(6, u8(byte)) }
   write_file(path, file)
 }
@@ -251,6 +251,72 @@ test "ride takes a picture that has lost its comment, if it's given the tile's s
         100.000,1,1,16.962,16.962
 
         """,
+    }
+  })
+}
+
+test "--tile overrules the size in the picture's header" with scenarios {
+  with_tool(() => {
+    write_small_picture("sized.ppm", comment: "# tile 100 mm\n")
+    ride = "ride sized.ppm 0,0 100,0 --radius 0"
+    expect run_command(ride).stdout.lines()[1..]
+      == ["0.000,0,0,16.705,16.705", "50.000,1,0,0.257,0.257", "100.000,0,0,16.705,16.705"]
+    expect run_command("{ride} --tile 200").stdout.lines()[1..]
+      == ["0.000,0,0,16.705,16.705", "100.000,1,0,0.257,0.257"]
+  })
+}
+
+type PictureSide = Int where 1 <= it <= 6
+type TileSide = Int where 100 <= it <= 400
+type Place = Int where -500 <= it <= 500
+type Stops = List<(Place, Place)> where 2 <= it.size <= 4
+
+// The distance, column and row of each pixel along a path, on the endless street.
+fn plain_path(stops: Stops, side: Int, tile: Int) -> List<(F64, F64, F64)> {
+  pixels = stops.map(((x, y)) => {
+    ((F64(x * side) / F64(tile)).floor(), (F64(y * side) / F64(tile)).floor())
+  })
+
+  var path: List<(F64, F64, F64)> = [(0, pixels[0].0, pixels[0].1)]
+  for (to_column, to_row) in pixels[1..] {
+    (distance, column, row) = path[path.size - 1]
+    (across, down) = (to_column - column, to_row - row)
+    steps = max(across.abs(), down.abs())
+    for step in 1..=(steps.to_int() else panic("a path is finite")) {
+      (x, y) = (across * F64(step) / steps, down * F64(step) / steps)
+      gone = (x * x + y * y).sqrt() * F64(tile) / F64(side)
+      path.push((distance + gone, (column + x + 0.5).floor(), (row + y + 0.5).floor()))
+    }
+  }
+
+  path
+}
+
+test "ride agrees with a plain model on any picture, scale and path" (
+  side: PictureSide,
+  levels: [u16; 36],
+  in_header: TileSide,
+  given: TileSide?,
+  stops: Stops,
+) with scenarios {
+  with_tool(() => {
+    var file = "P6\n# edited\n# tile {in_header} mm\n{side} {side}\n65535\n".into_bytes()
+    for i in 0..3 * side * side { file.put_be16(levels[i / 3]) }
+    write_file("any.ppm", file)
+    var command = "ride any.ppm {stops.map(((x, y)) => "{x},{y}").join(" ")}"
+    if given is some(mm) { command.add(" --tile {mm}") }
+    result = run_command(command)
+    expect result.exit_code == 0
+
+    path = plain_path(stops, side, given else in_header)
+    lines = result.stdout.lines()
+    expect lines.size == 1 + path.size
+    for i, (distance, x, y) in path {
+      printed = lines[1 + i].split(',').map(cell => cell.to_float() else panic("it's a number"))
+      (column, row) = (x.floor_mod(F64(side)), y.floor_mod(F64(side)))
+      pixel = (row * F64(side) + column).to_int() else panic("a path is finite")
+      expect printed[0].is_near(distance, 0.00051)
+      expect printed[1..4] == [column, row, F64(levels[pixel]) / 1000]
     }
   })
 }

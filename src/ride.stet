@@ -33,6 +33,11 @@ pub fn Ride.bumps(self, picture: [u8], route: Route) -> List<Bump> {
     }
   }
 
+  // `--tile` sets the scale of any picture that can be read, whatever its header says.
+  claim if ppm.read_deep_gray(picture) returns heights and @tile is some(given) {
+    succeeds and identical(result, wheel.trace(heights.grid, given, route))
+  }
+
   found = ppm.read_deep_gray(picture)
   tile_mm = @tile else found.comments.filter_map(scale_in).first() else fail NoScale {}
   wheel.trace(found.grid, tile_mm, route)

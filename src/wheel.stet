@@ -1,6 +1,6 @@
 // Rolls a wheel over the heights, along a path that may cross any number of tiles.
 import ./grid { Grid }
-import ./tile { Side }
+import ./tile { Pixels, Side }
 
 // Millimeters from the picture's top left corner.
 pub type Coordinate = Int where -1_000_000 <= it <= 1_000_000
@@ -36,6 +36,12 @@ pub spec fn Bump.is_on(self, heights: Grid<u16>) -> Bool {
     and @ground == heights.cells[@row * heights.side + @column]
 }
 
+// Whether a waypoint lies in the bump's pixel, on some tile.
+pub spec fn Bump.is_at(self, point: Waypoint, side: Pixels, tile_mm: Side) -> Bool {
+  @column == (point.x * side).floor_div(tile_mm).floor_mod(side)
+    and @row == (point.y * side).floor_div(tile_mm).floor_mod(side)
+}
+
 // The pixels on straight lines from each waypoint's pixel to the next one's. Nothing is smoothed or
 // blended, and each pixel touches the one before.
 pub fn trace(heights: Grid<u16>, tile_mm: Side, path: [Waypoint]) -> List<Bump> {
@@ -44,22 +50,39 @@ pub fn trace(heights: Grid<u16>, tile_mm: Side, path: [Waypoint]) -> List<Bump> 
   claim result.size > 0
   claim every bump in result { bump.is_on(heights) }
 
+  // The wheel starts at the first waypoint, passes through them all, and ends at the last.
+  claim result[0].is_at(path[0], heights.side, tile_mm)
+  claim every point in path {
+    any bump in result { bump.is_at(point, heights.side, tile_mm) }
+  }
+
+  claim result[result.size - 1].is_at(path[path.size - 1], heights.side, tile_mm)
+
   pixels = path.map(point => {
     ((point.x * heights.side).floor_div(tile_mm), (point.y * heights.side).floor_div(tile_mm))
   })
 
   var bumps: List<Bump> = [bump_at(heights, pixels[0].0, pixels[0].1, 0)], so_far = 0.0
   for leg in 1..pixels.size {
+    invariant bumps.size > 0 and bumps[bumps.size - 1].is_at(path[leg - 1], heights.side, tile_mm)
+    invariant every i in 0..leg {
+      any bump in bumps { bump.is_at(path[i], heights.side, tile_mm) }
+    }
+
     (column, row) = pixels[leg - 1]
     (across, down) = (pixels[leg].0 - column, pixels[leg].1 - row)
     length = F64(across).hypot(F64(down)) * F64(tile_mm) / F64(heights.side)
     steps = max(across.abs(), down.abs())
-    for step in 1..=steps {
+    for step in 1..steps + 1 {
+      invariant if step > steps {
+        bumps[bumps.size - 1].is_at(path[leg], heights.side, tile_mm)
+      }
+
       bumps.push(
         bump_at(
           heights,
-          column + (2 * across * step + steps).floor_div(2 * steps),
-          row + (2 * down * step + steps).floor_div(2 * steps),
+          column + part_of(across, step, steps),
+          row + part_of(down, step, steps),
           so_far + length * F64(step) / F64(steps),
         )
       )
@@ -69,6 +92,15 @@ pub fn trace(heights: Grid<u16>, tile_mm: Side, path: [Waypoint]) -> List<Bump> 
   }
 
   bumps
+}
+
+// The nearest whole number to `step / steps` of `whole`.
+fn part_of(whole: Int, step: Int, steps: Int) -> Int {
+  require steps > 0
+
+  claim if step == steps { result == whole }
+
+  (2 * whole * step + steps).floor_div(2 * steps)
 }
 
 fn bump_at(heights: Grid<u16>, column: Int, row: Int, distance: F64) -> Bump {
