@@ -1,4 +1,6 @@
 // Smooth noise that repeats with the tile. The library's noise doesn't, and would leave a seam.
+part proofs/noise
+
 import math { tau }
 import random { Rng }
 import shading { Vec2, mix, smoothstep, vec2 }
@@ -16,6 +18,7 @@ pub type Noise {
   salt: u64,
   strength: F32,
 }
+  claim 0 <= @strength <= 1.0001
 
 // Noise whose bumps are about `size` millimeters apart.
 pub fn Noise.new(tile: Tile, size: F32, edit rng: Rng) -> Noise {
@@ -32,26 +35,46 @@ pub fn Noise.new(tile: Tile, size: F32, edit rng: Rng) -> Noise {
 // A value from -1 to 1, and mostly from -0.5 to 0.5. Each `variant` is an unrelated pattern, so
 // that one stone's markings don't run on into the next.
 pub fn Noise.at(self, point: Point, variant: u64 = 0) -> F32 {
+  claim -1 <= result <= 1
+
   (left, right, x) = @locate(Int(point.x) + @shift.x)
   (top, bottom, y) = @locate(Int(point.y) + @shift.y)
   salt = @salt +% variant
-  upper = mix(slope(salt, left, top, x, y), slope(salt, right, top, x - 1, y), ease(x))
-  lower =
-    mix(slope(salt, left, bottom, x, y - 1), slope(salt, right, bottom, x - 1, y - 1), ease(x))
+  upper = along_row(salt, left, right, top, x, y)
+  lower = along_row(salt, left, right, bottom, x, y - 1)
+  proof easing_stays_low(upper, lower, y, 0.7485)
   @strength * mix(upper, lower, ease(y))
 }
 
 // The lattice lines on either side of a coordinate, and how far it is from one to the other.
 fn Noise.locate(self, coordinate: Int) -> (u64, u64, F32) {
+  claim 0 <= result.2 <= 1
+
   scaled = coordinate.floor_mod(ticks) * @cells
   line = scaled / ticks
   next = if line + 1 == @cells { 0 } else { line + 1 }
   (u64(line), u64(next), F32(scaled % ticks) / F32(ticks))
 }
 
+// Blends the slopes of two corners of a cell.
+fn along_row(salt: u64, left: u64, right: u64, row: u64, x: F32, y: F32) -> F32 {
+  proved require 0 <= x <= 1 and -1 <= y <= 1
+  claim result.abs() <= 0.7485 + y * y
+
+  (first, second) = (slope(salt, left, row, x, y), slope(salt, right, row, x - 1, y))
+  proof easing_stays_low(first, second, x, 0.4975 + y * y)
+  mix(first, second, ease(x))
+}
+
 fn slope(salt: u64, column: u64, row: u64, x: F32, y: F32) -> F32 {
+  proved require -1 <= x <= 1 and -1 <= y <= 1
+  claim result.abs() <= 0.4974 + y * y + x * x
+
   hash = splitmix.mix(salt +% ((row <<% 32) | column))
-  gradients[Int(hash % 16)].dot(vec2(x, y))
+  gradient = gradients[Int(hash % 16)]
+  proof gradient_is_short(Int(hash % 16))
+  proof slope_stays_low(gradient, x, y)
+  gradient.dot(vec2(x, y))
 }
 
 fn ease(t: F32) -> F32 { t * t * t * (t * (t * 6 - 15) + 10) }
