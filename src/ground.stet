@@ -6,12 +6,12 @@ import ./design { Design }
 import ./moss { Moss }
 import ./noise { Noise }
 import ./paving { Paving }
+import ./shares { smoothstep_is_a_share }
 import ./tile { Point, Tile }
 import ./tracks { Tracks }
 
-// Heights are in millimeters, and have to fit the height picture's range of 0 to 65.535. The sand
-// is within 7 of this level, or up to 30 lower in a track, and no stone stands more than 21
-// above it.
+// Heights are in millimeters. This leaves room in the height picture for the deepest track below
+// it, and for the tallest stone above it.
 const sand_level: F32 = 37
 
 pub type Ground {
@@ -58,10 +58,27 @@ pub fn Ground.new(design: Design, paving: Paving) -> Ground {
 
 // `owner` is the number of the stone that covers the place, if any does.
 pub fn Ground.at(self, point: Point, owner: Int?) -> Spot {
+  // Whatever the artist chooses, the ground fits the height picture.
+  claim 0 <= result.height <= 65.5
+
   wear = @tracks.wear(point)
-  sand = sand_level + 4.5 * @swells.at(point) + 1.5 * @hollows.at(point) - wear.sunk
+  sand = settled_sand(@swells.at(point), @hollows.at(point), wear.sunk)
   bare = @above_sand(point, owner, wear.polish)
-  moss = @moss.thickness(point, wear.polish)
+  bedded(bare, sand, @moss.thickness(point, wear.polish))
+}
+
+fn settled_sand(swell: F32, hollow: F32, sunk: F32) -> F32 {
+  proved require -1 <= swell <= 1 and -1 <= hollow <= 1 and 0 <= sunk <= 30.01
+  claim 0.9 <= result <= 43.1
+
+  sand_level + 4.5 * swell + 1.5 * hollow - sunk
+}
+
+// Sets a bare spot on the sand, under moss that reaches `moss` above the sand.
+fn bedded(bare: Spot, sand: F32, moss: F32) -> Spot {
+  proved require -0.61 <= bare.height <= 21.61 and 0.9 <= sand <= 43.1 and 0 <= moss <= 6.51
+  claim 0 <= result.height <= 65.5
+
   above_stone = moss - max(bare.height, 0)
   Spot {
     ..bare,
@@ -72,6 +89,9 @@ pub fn Ground.at(self, point: Point, owner: Int?) -> Spot {
 
 // The spot with no moss on it, and with its height measured from the sand.
 fn Ground.above_sand(self, point: Point, owner: Int?, polish: F32) -> Spot {
+  proved require 0 <= polish <= 1.001
+  claim -0.61 <= result.height <= 21.61
+
   grain = @grain.at(point)
   joint = Spot { height: 0.6 * grain, polish }
   number = owner else return joint
@@ -81,13 +101,24 @@ fn Ground.above_sand(self, point: Point, owner: Int?, polish: F32) -> Spot {
   dents = @dents.at(point, carving.variant)
   flaws = Flaws { ragged: 0.6 * lumps + 0.4 * dents, lumps: 0.7 * lumps + 0.3 * dents }
   face = carving.face(@tile.offset_mm(@centers[number].offset_to(point)), flaws, polish)
-  stone = smoothstep(0, max(@tile.mm_per_pixel(), 1), face.depth)
+  blur = max(@tile.mm_per_pixel(), 1)
+  stone = smoothstep(0, blur, face.depth)
+  proof smoothstep_is_a_share(0, blur, face.depth)
   Spot {
-    height: face.height + (0.6 - (0.4 + 0.15 * polish) * stone) * grain,
+    height: with_grain(face.height, grain, stone, polish),
     polish,
     stone,
     crown: face.height / carving.rise,
     chipped: face.chipped,
     variant: carving.variant,
   }
+}
+
+// Stone is less grainy than sand, and polished stone less still.
+fn with_grain(height: F32, grain: F32, stone: F32, polish: F32) -> F32 {
+  proved require 0 <= height <= 21 and -1 <= grain <= 1
+  proved require 0 <= stone <= 1.0001 and 0 <= polish <= 1.001
+  claim -0.61 <= result <= 21.61
+
+  height + (0.6 - (0.4 + 0.15 * polish) * stone) * grain
 }

@@ -3,9 +3,11 @@ import random { Rng }
 import shading { mix, saturate, smoothstep }
 import ./design { Design }
 import ./noise { Noise }
+import ./shares { smoothstep_is_a_share }
 import ./tile { Point }
 
 pub type Moss { amount: F32, thickest: F32, patches: Noise, clumps: Noise, tufts: Noise }
+  claim 0 <= @thickest <= 6.5
 
 pub fn Moss.new(design: Design, edit rng: Rng) -> Moss {
   tile = design.frame()
@@ -22,10 +24,20 @@ pub fn Moss.new(design: Design, edit rng: Rng) -> Moss {
 
 // How far above the sand the moss reaches, in millimeters. It covers any stone that's lower.
 pub fn Moss.thickness(self, point: Point, polish: F32) -> F32 {
+  claim 0 <= result <= 6.51
+
   if @amount == 0 { return 0 }
 
   tufts = @tufts.at(point)
   favor = 0.6 * @patches.at(point) + 0.35 * @clumps.at(point) + 0.15 * tufts
-  growth = smoothstep(0, 0.3, favor + mix(-0.4, 0.55, @amount) - 1.7 * polish)
-  @thickest * growth * saturate(0.75 + 0.45 * tufts)
+  @cushion(favor + mix(-0.4, 0.55, @amount) - 1.7 * polish, tufts)
+}
+
+// Moss grows where `welcome` is above 0.
+fn Moss.cushion(self, welcome: F32, tufts: F32) -> F32 {
+  proved require -1 <= tufts <= 1
+  claim 0 <= result <= 6.51
+
+  proof smoothstep_is_a_share(0, 0.3, welcome)
+  @thickest * smoothstep(0, 0.3, welcome) * saturate(0.75 + 0.45 * tufts)
 }

@@ -53,5 +53,8 @@ fn dry_street(design: Design) -> (List<u16>, List<Texel>) {
 }
 
 fn to_micrometers(mm: F32) -> u16 {
+  proved require 0 <= mm <= 65.5
+  claim never panics
+
   u16((mm * 1000).round().to_int(0, 65_535) else panic("the ground fits the height picture"))
 }

@@ -165,3 +165,22 @@ test "moss fills joints and never lowers the ground, and keeps off the crowns an
 
   expect 0 < greens[0] < greens[1] < greens[2]
 }
+
+test "the deepest tracks, the tallest stones and the thickest moss fit the height picture" {
+  (tile, size) = each((100, 10), (1000, 200), (100_000, 20_000))
+  stones = Span { low: size, high: size }
+  design = Design {
+    pattern: each(Pattern.all),
+    tile,
+    pixels: 64,
+    length: stones,
+    width: stones,
+    joint: 0,
+    track_width: 100_000,
+    track_depth: each(0, 30),
+    moss: 100,
+  }
+
+  // Nor is any cut off at black or white.
+  expect build(design).terrain.heights.cells.all(height => 0 < height < 65_535)
+}

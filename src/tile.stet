@@ -54,6 +54,8 @@ pub fn Tile.to_ticks(self, mm: F32) -> i32 {
 pub fn Tile.point_at(self, mm: Vec2) -> Point { Point { x: @to_ticks(mm.x), y: @to_ticks(mm.y) } }
 
 pub fn Tile.offset_mm(self, offset: Offset) -> Vec2 {
+  claim result.x.abs() <= 100_000 and result.y.abs() <= 100_000
+
   vec2(F32(offset.x), F32(offset.y)).scale(@mm_per_tick())
 }
 

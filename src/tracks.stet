@@ -9,6 +9,7 @@ import ./tile { Point, Tile, step_between }
 const polished_at: F32 = 8
 
 pub type Tracks { tile: Tile, middles: List<i32>, width: F32, depth: F32, meander: Noise }
+  claim 0 <= @depth <= 30
 
 pub data Wear {
   sunk: F32,    // in millimeters
@@ -33,17 +34,28 @@ pub fn Tracks.new(design: Design, edit rng: Rng) -> Tracks {
 }
 
 pub fn Tracks.wear(self, point: Point) -> Wear {
+  claim 0 <= result.sunk <= 30.01 and 0 <= result.polish <= 1.001
+
   // Carts sway, and all their wheels sway together.
   on_middle_line = Point { x: 0, y: point.y }
   sway = @tile.to_ticks(0.12 * @width * @meander.at(on_middle_line))
   var share: F32 = 0
   for middle in @middles {
+    invariant 0 <= share <= 1.0001
+
     distance = F32(step_between(middle + sway, point.x).abs()) * @tile.mm_per_tick()
     share = max(share, smoothstep(@width / 2, 0, distance))
   }
 
-  Wear {
-    sunk: @depth * share * (0.85 + 0.15 * @meander.at(point, 1)),
-    polish: smoothstep(0, 0.8, share) * min(@depth / polished_at, 1),
-  }
+  Wear.of(@depth, share, @meander.at(point, 1))
+}
+
+// `share` is 1 in the middle of a track, and 0 beside it.
+fn Wear.of(depth: F32, share: F32, unevenness: F32) -> Wear {
+  proved require 0 <= depth <= 30 and 0 <= share <= 1.0001 and -1 <= unevenness <= 1
+  claim 0 <= result.sunk <= 30.01 and 0 <= result.polish <= 1.001
+
+  (nearness, traffic) = (smoothstep(0, 0.8, share), min(depth / polished_at, 1))
+  prove 0 <= nearness <= 1.0001 and 0 <= traffic <= 1
+  Wear { sunk: depth * share * (0.85 + 0.15 * unevenness), polish: nearness * traffic }
 }
