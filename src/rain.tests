@@ -1,3 +1,6 @@
+import random
+import ./seams { moved }
+
 // The depths along one row of a landscape whose rows are all the same.
 fn depths_across(row: [u16], rainfall: Size, drying: u16 = 0) -> List<u16> {
   cells = List.filled_by(row.size * row.size, i => row[i % row.size])
@@ -43,4 +46,12 @@ test "more rain makes no puddle shallower" (land: [u8; 49], rainfall: u8, more: 
   heights = Grid { side: 7, cells: land.map(height => u16(height) * 10) }
   after = fall(heights, Int(rainfall) + more)
   for pixel, depth in fall(heights, rainfall).cells { expect depth <= after.cells[pixel] }
+}
+
+// No two heights are equal, since a tie between two ways down goes by the pixels' order.
+test "puddles are the same wherever the tile's edges are" (seed: Int, rainfall: u8, x: u8, y: u8) {
+  var rng = random.new(seed), cells = List.filled_by(49, i => u16(20 * i))
+  rng.shuffle(edit cells)
+  heights = Grid { side: 7, cells }
+  expect fall(moved(heights, x, y), rainfall) == moved(fall(heights, rainfall), x, y)
 }

@@ -1,6 +1,7 @@
 import shading { vec2 }
 import ./design { Pattern, Span, TrackDepth }
-import ./tile { Point }
+import ./rain
+import ./tile { Point, ticks }
 
 // How much the pixels differ between each column and the next, and then each row and the next.
 fn steps(grid: Grid<u16>) -> (List<Int>, List<Int>) {
@@ -46,6 +47,35 @@ test "no picture has a seam" {
   expect_no_seam(street.terrain.depths)
   expect_no_seam(street.channel(texel => texel.color.le_bytes()[1]))
   expect_no_seam(street.channel(texel => texel.roughness))
+}
+
+// A seam of even one level has to come from the ground, the paint, the rain or the wetting, and
+// each of those has its own test at the edges.
+test "each pixel is the ground and the paint at its middle, and then only the rain changes it" (
+  pattern: Pattern,
+  seed: Int,
+) {
+  side = 21 + seed.floor_mod(4)
+  design = Design { ..close_up, pixels: side, rain: 1.2, moss: 50, pattern, seed }
+  paving = layout.pave(design)
+  (ground, painter) = (Ground(design, paving), Painter(design))
+  middles = List.filled_by(side, i => i32((i * ticks + ticks / 2) / side))
+  var heights = List<u16>(), texels = List<Texel>()
+  for y in middles {
+    for x in middles {
+      point = Point { x, y }
+      spot = ground.at(point, paving.stones.find_where(stone => stone.covers(point)))
+      heights.push(u16((spot.height * 1000).round().to_int() else panic("a height is finite")))
+      texels.push(painter.finish(point, spot).to_texel())
+    }
+  }
+
+  depths = rain.fall(Grid { side, cells: heights }, 1200, drying: 1200)
+  wetting.soak(edit texels, depths, design.frame())
+  street = build(design)
+  expect street.terrain.heights.cells == heights
+  expect street.terrain.depths == depths
+  expect street.texels.cells == texels
 }
 
 test "the pictures match: joints are low and rough, and stones are high and smoother" {

@@ -1,0 +1,49 @@
+import ./design { Pattern, Span }
+import ./ground { Ground }
+import ./layout
+import ./tile { ticks }
+
+// Its track lies over the left and right edges.
+const yard = Design {
+  tile: 600,
+  length: Span { low: 80, high: 110 },
+  width: Span { low: 70, high: 90 },
+  track: [60],
+  track_width: 200,
+  moss: 80,
+}
+
+// The two places are on opposite edges, and a seventh of a micrometer apart once the tile repeats.
+test "color and roughness run on over the edges, to well within one level of a picture" (
+  pattern: Pattern,
+  seed: Int,
+) {
+  design = Design { ..yard, pattern, seed }
+  paving = layout.pave(design)
+  (ground, painter) = (Ground(design, paving), Painter(design))
+  for step in 0..128 {
+    along = i32(step * ticks / 128)
+    for pair in [
+      [Point { x: 0, y: along }, Point { x: ticks - 1, y: along }],
+      [Point { x: along, y: 0 }, Point { x: along, y: ticks - 1 }],
+    ] {
+      finishes = pair.map(point => {
+        owner = paving.stones.find_where(stone => stone.covers(point))
+        painter.finish(point, ground.at(point, owner))
+      })
+
+      (here, there) = (finishes[0], finishes[1])
+
+      // A level is 0.004 of roughness, and at least 0.9% of a color's light.
+      expect here.roughness.is_near(there.roughness, 0.0005)
+      expect (here.color.r / there.color.r).is_near(1, 0.002)
+      expect (here.color.g / there.color.g).is_near(1, 0.002)
+      expect (here.color.b / there.color.b).is_near(1, 0.002)
+    }
+  }
+}
+
+test "a texel has its color in sRGB with red first, and white for matte" {
+  texel = Finish { color: srgb(0x20_80c0), roughness: 1 }.to_texel()
+  expect texel.color.le_bytes()[..3] == [0x20, 0x80, 0xc0] and texel.roughness == 255
+}
