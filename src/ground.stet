@@ -3,12 +3,12 @@ import random
 import shading { smoothstep }
 import ./carving { Carving, Flaws }
 import ./design { Design }
-import ./moss { Moss }
-import ./noise { Noise }
+import ./moss { Moss, moss_repeats }
+import ./noise { Noise, noise_repeats }
 import ./paving { Paving }
 import ./shares { smoothstep_is_a_share }
 import ./tile { Point, Tile }
-import ./tracks { Tracks }
+import ./tracks { Tracks, wear_repeats }
 
 // Heights are in millimeters. This leaves room in the height picture for the deepest track below
 // it, and for the tallest stone above it.
@@ -121,4 +121,22 @@ fn with_grain(height: F32, grain: F32, stone: F32, polish: F32) -> F32 {
   claim -0.61 <= result <= 21.61
 
   height + (0.6 - (0.4 + 0.15 * polish) * stone) * grain
+}
+
+// The ground is the same on every tile, so a stone keeps its shape and markings over an edge.
+pub proof fn ground_repeats(ground: Ground, owner: Int?, here: Point, there: Point) {
+  require here.repeats(there)
+
+  claim if ground.at(here, owner) returns first and ground.at(there, owner) returns second {
+    identical(first, second)
+  }
+
+  wear_repeats(ground.tracks, here, there)
+  moss_repeats(ground.moss, ground.tracks.wear(here).polish, here, there)
+  noise_repeats(ground.swells, here, there)
+  noise_repeats(ground.hollows, here, there)
+  noise_repeats(ground.lumps, here, there)
+  noise_repeats(ground.dents, here, there)
+  noise_repeats(ground.grain, here, there)
+  prove every center in ground.centers { center.offset_to(here) == center.offset_to(there) }
 }

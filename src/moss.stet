@@ -2,7 +2,7 @@
 import random { Rng }
 import shading { mix, saturate, smoothstep }
 import ./design { Design }
-import ./noise { Noise }
+import ./noise { Noise, noise_repeats }
 import ./shares { smoothstep_is_a_share }
 import ./tile { Point }
 
@@ -40,4 +40,14 @@ fn Moss.cushion(self, welcome: F32, tufts: F32) -> F32 {
 
   proof smoothstep_is_a_share(0, 0.3, welcome)
   @thickest * smoothstep(0, 0.3, welcome) * saturate(0.75 + 0.45 * tufts)
+}
+
+pub proof fn moss_repeats(moss: Moss, polish: F32, here: Point, there: Point) {
+  require here.repeats(there)
+
+  claim identical(moss.thickness(here, polish), moss.thickness(there, polish))
+
+  noise_repeats(moss.patches, here, there)
+  noise_repeats(moss.clumps, here, there)
+  noise_repeats(moss.tufts, here, there)
 }

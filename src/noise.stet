@@ -46,8 +46,21 @@ pub fn Noise.at(self, point: Point, variant: u64 = 0) -> F32 {
   @strength * mix(upper, lower, ease(y))
 }
 
+pub proof fn noise_repeats(noise: Noise, here: Point, there: Point) {
+  require here.repeats(there)
+
+  claim every variant: u64 { identical(noise.at(here, variant), noise.at(there, variant)) }
+
+  prove (Int(here.x) + noise.shift.x).floor_mod(ticks)
+    == (Int(there.x) + noise.shift.x).floor_mod(ticks)
+  prove (Int(here.y) + noise.shift.y).floor_mod(ticks)
+    == (Int(there.y) + noise.shift.y).floor_mod(ticks)
+}
+
 // The lattice lines on either side of a coordinate, and how far it is from one to the other.
 fn Noise.locate(self, coordinate: Int) -> (u64, u64, F32) {
+  // The last cell ends on the first line, which is why there's no seam.
+  claim result.0 < @cells and result.1 == (result.0 + 1) % @cells
   claim 0 <= result.2 <= 1
 
   scaled = coordinate.floor_mod(ticks) * @cells

@@ -3,7 +3,7 @@ import random
 import shading { Rgb, mix, saturate, smoothstep, srgb }
 import ./design { Design }
 import ./ground { Spot }
-import ./noise { Noise }
+import ./noise { Noise, noise_repeats }
 import ./tile { Point }
 
 // A quarry's stones are mostly of the first colors, with a few of the last.
@@ -49,6 +49,23 @@ pub fn Painter.finish(self, point: Point, spot: Spot) -> Finish {
 
   green = old_moss.mix(young_moss, saturate(0.4 + 0.6 * @mottle.at(point) + 0.9 * grit))
   bare.mix(Finish { color: green, roughness: 1 }, spot.moss)
+}
+
+// The same ground has the same color and roughness on every tile.
+pub proof fn finish_repeats(painter: Painter, spot: Spot, here: Point, there: Point) {
+  require here.repeats(there)
+
+  claim if painter.finish(here, spot) returns first and painter.finish(there, spot) returns second {
+    identical(first, second)
+  }
+
+  noise_repeats(painter.stains, here, there)
+  noise_repeats(painter.mottle, here, there)
+  noise_repeats(painter.flecks, here, there)
+  noise_repeats(painter.crystals, here, there)
+  prove identical(painter.mottle.at(here, spot.variant), painter.mottle.at(there, spot.variant))
+  prove identical(painter.flecks.at(here, spot.variant), painter.flecks.at(there, spot.variant))
+  prove identical(painter.crystals.at(here, spot.variant), painter.crystals.at(there, spot.variant))
 }
 
 fn Painter.stone_finish(self, point: Point, spot: Spot, stain: F32) -> Finish {

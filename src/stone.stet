@@ -126,7 +126,7 @@ pub fn Stone.covers(self, point: Point) -> Bool {
 // What a stone covers on one tile, it covers on every other. So the part that leaves by one edge is
 // there at the opposite edge.
 pub proof fn continues_over_edges(stone: Stone, here: Point, there: Point) {
-  require (there.x - here.x).floor_mod(ticks) == 0 and (there.y - here.y).floor_mod(ticks) == 0
+  require here.repeats(there)
 
   claim stone.covers(here) == stone.covers(there)
 }

@@ -15,6 +15,11 @@ pub data Tile { mm: Side, pixels: Pixels }
 // A place on the endless street, in ticks. x runs across the street and y along it.
 pub data Point { x: i32, y: i32 }
 
+// Whether two places are the same spot, on any two tiles.
+pub spec fn Point.repeats(self, other: Point) -> Bool {
+  (Int(other.x) - @x).floor_mod(ticks) == 0 and (Int(other.y) - @y).floor_mod(ticks) == 0
+}
+
 pub type Step = Int where -ticks / 2 <= it < ticks / 2
 
 // The shortest way from one place to another, which may lead over the tile's edge.
@@ -33,6 +38,9 @@ pub fn Point.offset_to(self, to: Point) -> Offset {
 // Where the middle of a column or a row of pixels is, in ticks.
 pub fn Tile.middle_of(self, index: Int) -> i32 {
   require 0 <= index < @pixels
+
+  // Pixels are evenly spaced, to within a tick, and so are the last one and the next tile's first.
+  claim 0 <= index * ticks + ticks / 2 - result * @pixels < @pixels
 
   i32((2 * index + 1) * (ticks / 2) / @pixels)
 }

@@ -2,7 +2,7 @@
 import random { Rng }
 import shading { smoothstep }
 import ./design { Design }
-import ./noise { Noise }
+import ./noise { Noise, noise_repeats }
 import ./tile { Point, Tile, step_between }
 
 // A rut this many millimeters deep has had enough traffic to polish its stones fully.
@@ -58,4 +58,16 @@ fn Wear.of(depth: F32, share: F32, unevenness: F32) -> Wear {
   (nearness, traffic) = (smoothstep(0, 0.8, share), min(depth / polished_at, 1))
   prove 0 <= nearness <= 1.0001 and 0 <= traffic <= 1
   Wear { sunk: depth * share * (0.85 + 0.15 * unevenness), polish: nearness * traffic }
+}
+
+pub proof fn wear_repeats(tracks: Tracks, here: Point, there: Point) {
+  require here.repeats(there)
+
+  claim if tracks.wear(here) returns first and tracks.wear(there) returns second {
+    identical(first, second)
+  }
+
+  noise_repeats(tracks.meander, here, there)
+  noise_repeats(tracks.meander, Point { x: 0, y: here.y }, Point { x: 0, y: there.y })
+  prove every from: i32 { step_between(from, here.x) == step_between(from, there.x) }
 }
