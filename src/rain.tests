@@ -55,3 +55,21 @@ test "puddles are the same wherever the tile's edges are" (seed: Int, rainfall: 
   heights = Grid { side: 7, cells }
   expect fall(moved(heights, x, y), rainfall) == moved(fall(heights, rainfall), x, y)
 }
+
+// The heights are 1000 apart, so even all 49 pixels' rain stays on a pit's own pixel.
+test "light rain ends where the steepest way down from each pixel does" (seed: Int) {
+  var rng = random.new(seed), cells = List.filled_by(49, i => u16(1000 * i))
+  rng.shuffle(edit cells)
+  var expected = List.filled(49, u16(0))
+  for start in 0..49 {
+    var at: Int = start
+    for _ in 0..49 {
+      around = List.filled_by(9, i => (at / 7 + i / 3 + 6) % 7 * 7 + (at % 7 + i % 3 + 6) % 7)
+      at = around.min_by(pixel => cells[pixel]) else panic("a pixel has neighbors")
+    }
+
+    expected[at] += 20
+  }
+
+  expect fall(Grid { side: 7, cells }, 20).cells == expected
+}
