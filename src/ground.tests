@@ -38,3 +38,24 @@ test "the ground at one edge runs on at the other, on the same stone" (
 
   expect on_stone > 32
 }
+
+// Otherwise the stone would end in a cliff, where its pixels do.
+test "no fitted stone is carved beyond its outline" (pattern: Pattern, seed: Int, is_tight: Bool) {
+  design = Design { ..yard, pattern, seed, joint: if is_tight { 0 } else { 6 } }
+  paving = layout.pave(design)
+  ground = Ground(design, paving)
+  var rng = random.new(seed)
+  for number, stone in paving.stones {
+    for _ in 0..30 {
+      reach = stone.reach * 11 / 10
+      point = Point {
+        x: stone.center.x + i32(rng.between(-reach, reach)),
+        y: stone.center.y + i32(rng.between(-reach, reach)),
+      }
+
+      if not stone.covers(point) {
+        expect ground.at(point, number).height.is_near(ground.at(point, none).height, 0.01)
+      }
+    }
+  }
+}
