@@ -22,7 +22,7 @@ pub spec fn Picture.shows(self, street: Street, file: [u8]) -> Bool {
   }
 }
 
-pub fn Picture.encode(self, street: Street) -> List<u8> {
+pub fn Picture.encode(self, street: Street) -> List<u8> uses nothing {
   claim @shows(street, result)
 
   side = street.tile.pixels

@@ -16,7 +16,8 @@ const drying = 1200
 pub data Street { tile: Tile, terrain: Terrain, texels: Grid<Texel> }
   where terrain.heights.side == tile.pixels, texels.side == tile.pixels
 
-pub fn build(design: Design) -> Street {
+// It can't ask the clock or the machine for anything, so a design always gives the same street.
+pub fn build(design: Design) -> Street uses nothing {
   tile = design.frame()
   var (heights, texels) = dry_street(design)
   rainfall = (design.rain * 1000).round().to_int() else panic("the rain is finite")

@@ -25,3 +25,13 @@ done
 "$PROGRAM" lay square --tile 12000 --pixels 512
 "$PROGRAM" ride square/height.ppm -1000000,-1000000 1000000,1000000 > long.csv
 tail -n 1 long.csv | grep -q '^28284'
+
+# A seed gives the same pictures on one core as on all of them.
+if command -v taskset > /dev/null; then
+  core=$(taskset -cp $$ | sed 's/.*: //; s/[-,].*//')
+  "$PROGRAM" lay all --pixels 512
+  taskset -c "$core" "$PROGRAM" lay one --pixels 512
+  for name in color height roughness shine puddle preview; do
+    cmp "all/$name.ppm" "one/$name.ppm"
+  done
+fi
