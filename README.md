@@ -34,20 +34,23 @@ The tile's size is a comment in the picture's header. If an image editor drops i
 
 ## What's proved, checked and tested
 Proved:
-- No point lies in two stones' outlines, on the tile or across its edges. Each pixel is given to just the stone whose outline holds it.
-- A stone's outline covers the same places on every tile, so the part that leaves one edge is there at the opposite one.
+- No point lies in two stones' outlines, on the tile or across its edges. Each pixel is given to just the stone whose outline holds it. That doming and chipping stay inside the outline is only tested.
+- A stone's outline covers the same places on every tile, so the part that leaves one edge is there at the opposite one. The dry ground's height, color and roughness repeat with the tile too, and pixels are evenly spaced over its edges. That nothing jumps at an edge is only tested.
 - The lengths that a course is divided into add up to it exactly, and are within the chosen sizes whenever that is possible. Making stones of those lengths is only tested.
-- The 16-bit pictures hold each height or depth that they're given. Each bump's ground height is the number in the picture's bytes at the bump's pixel. Reading the header, choosing the pixels and printing the numbers are only tested.
+- Every height fits the height picture, for all allowed options and seeds.
+- The color, height, roughness, shine and puddle pictures that `lay` saves are of one street, and each holds its own map of it, pixel for pixel. That the maps are worked out at the same spots is only tested, as are the files' names, what their headers say, that none is left out, and the preview.
+- No picture is saved until all six old ones have been removed.
+- Each bump's ground height is the number in the picture's bytes at the bump's pixel. A path starts on its first waypoint's pixel, visits each of the others, and ends on the last. `--tile` sets the scale whatever the header says. Reading the header, the pixels between waypoints and their order, the distances and printing the numbers are only tested.
 - The wheel is never below the ground under its axle, or above the path's highest point.
-- No picture is saved until removing the old ones has succeeded.
 
 Checked on every run, which stops before saving anything if the check fails:
 - No wet pixel has a lower surface beside it. From that it's proved that every puddle is level, and that water could reach no lower surface without first climbing to the height of its own surface.
-- Every height fits the height picture.
 
 Only tested:
-- Doming and chipping stay inside a stone's outline, joints are at least as wide as asked, and the pictures match and show no seam.
+- No picture has a seam. Over an edge, the dry ground runs on to within 0.01 mm, and its color and roughness to within a fraction of a level. Rain, damp rims and the preview's light come out the same when the tile's edges are moved, though rain that has two equally low ways down may take the other one.
 - The rain comes to rest, collects in the right hollows, and isn't lost on the way.
-- The patterns, the tracks, the moss, the wheel's exact height, and that a seed repeats its street.
+- Fitting, carving and painting never stop the program, for any allowed stones, and joints are at least as wide as asked.
+- The patterns, the tracks, the moss and the wheel's exact height.
+- A seed repeats its street, on one core or many. The compiler also checks that making a street uses no clock, file or outside source of randomness.
 
 test/run.sh runs the built program, and slow/largest.sh does so at the largest size.
