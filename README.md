@@ -49,7 +49,7 @@ Checked on every run, which stops before saving anything if the check fails:
 Only tested:
 - No picture has a seam. Over an edge, the dry ground runs on to within 0.01 mm, and its color and roughness to within a fraction of a level. Rain, damp rims and the preview's light come out the same when the tile's edges are moved, though rain that has two equally low ways down may take the other one.
 - The rain comes to rest, collects in the right hollows, and isn't lost on the way.
-- Fitting, carving and painting never stop the program, for any allowed stones, and joints are at least as wide as asked.
+- Odd mixes of stones can be laid without stopping the program, and joints are at least as wide as asked.
 - The patterns, the tracks, the moss and the wheel's exact height.
 - A seed repeats its street, on one core or many. The compiler also checks that making a street uses no clock, file or outside source of randomness.
 

@@ -6,7 +6,6 @@ import ./design { Design }
 import ./moss { Moss, moss_repeats }
 import ./noise { Noise, noise_repeats }
 import ./paving { Paving }
-import ./shares { smoothstep_is_a_share }
 import ./tile { Point, Tile }
 import ./tracks { Tracks, wear_repeats }
 
@@ -97,9 +96,7 @@ fn Ground.above_sand(self, point: Point, owner: Int?, polish: F32) -> Spot {
   number = owner else return joint
   carving = @carvings[number] else return joint
 
-  lumps = @lumps.at(point, carving.variant)
-  dents = @dents.at(point, carving.variant)
-  flaws = Flaws { ragged: 0.6 * lumps + 0.4 * dents, lumps: 0.7 * lumps + 0.3 * dents }
+  flaws = flaws_of(@lumps.at(point, carving.variant), @dents.at(point, carving.variant))
   face = carving.face(@tile.offset_mm(@centers[number].offset_to(point)), flaws, polish)
   blur = max(@tile.mm_per_pixel(), 1)
   stone = smoothstep(0, blur, face.depth)
@@ -112,6 +109,18 @@ fn Ground.above_sand(self, point: Point, owner: Int?, polish: F32) -> Spot {
     chipped: face.chipped,
     variant: carving.variant,
   }
+}
+
+// This holds even of a NaN or an infinity.
+proof fn smoothstep_is_a_share(from: F32, to: F32, x: F32) {
+  claim 0 <= smoothstep(from, to, x) <= 1.0001
+}
+
+fn flaws_of(lumps: F32, dents: F32) -> Flaws {
+  proved require -1 <= lumps <= 1 and -1 <= dents <= 1
+  claim result.lumps.abs() <= 1.001
+
+  Flaws { ragged: 0.6 * lumps + 0.4 * dents, lumps: 0.7 * lumps + 0.3 * dents }
 }
 
 // Stone is less grainy than sand, and polished stone less still.

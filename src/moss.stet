@@ -3,7 +3,6 @@ import random { Rng }
 import shading { mix, saturate, smoothstep }
 import ./design { Design }
 import ./noise { Noise, noise_repeats }
-import ./shares { smoothstep_is_a_share }
 import ./tile { Point }
 
 pub type Moss { amount: F32, thickest: F32, patches: Noise, clumps: Noise, tufts: Noise }
@@ -38,7 +37,6 @@ fn Moss.cushion(self, welcome: F32, tufts: F32) -> F32 {
   proved require -1 <= tufts <= 1
   claim 0 <= result <= 6.51
 
-  proof smoothstep_is_a_share(0, 0.3, welcome)
   @thickest * smoothstep(0, 0.3, welcome) * saturate(0.75 + 0.45 * tufts)
 }
 

@@ -51,8 +51,11 @@ pub proof fn noise_repeats(noise: Noise, here: Point, there: Point) {
 
   claim every variant: u64 { identical(noise.at(here, variant), noise.at(there, variant)) }
 
+  // The two places have the same column of the lattice.
   prove (Int(here.x) + noise.shift.x).floor_mod(ticks)
     == (Int(there.x) + noise.shift.x).floor_mod(ticks)
+
+  // And they have the same row.
   prove (Int(here.y) + noise.shift.y).floor_mod(ticks)
     == (Int(there.y) + noise.shift.y).floor_mod(ticks)
 }

@@ -56,7 +56,6 @@ fn Wear.of(depth: F32, share: F32, unevenness: F32) -> Wear {
   claim 0 <= result.sunk <= 30.01 and 0 <= result.polish <= 1.001
 
   (nearness, traffic) = (smoothstep(0, 0.8, share), min(depth / polished_at, 1))
-  prove 0 <= nearness <= 1.0001 and 0 <= traffic <= 1
   Wear { sunk: depth * share * (0.85 + 0.15 * unevenness), polish: nearness * traffic }
 }
 

@@ -9,9 +9,6 @@ proof fn dome_outweighs_tilt(dome: F32, tilt: Vec2, spread: Vec2) {
 
   tilt_stays_low(tilt.x, spread.x)
   tilt_stays_low(tilt.y, spread.y)
-  prove 0 <= spread.length_squared() <= 3e18
-  prove tilt.dot(spread) <= 0.12 + 0.18 * spread.length_squared()
-  prove dome * spread.length_squared() >= 0.2 * spread.length_squared() - 0.001
 }
 
 proof fn tilt_stays_low(tilt: F32, spread: F32) {
@@ -20,5 +17,4 @@ proof fn tilt_stays_low(tilt: F32, spread: F32) {
   claim (tilt * spread).abs() <= 0.05 + 0.17 * (spread * spread)
 
   prove (tilt * spread).abs() <= 0.161 * spread.abs() + 0.001
-  prove spread.abs() <= 0.26 + 1.01 * (spread * spread)
 }

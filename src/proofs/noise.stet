@@ -31,7 +31,6 @@ proof fn product_stays_low(a: F32, b: F32) {
   claim (a * b).abs() <= a * a / 4 + b * b + 0.00001
 
   prove (a / 2 - b) * (a / 2 - b) >= 0
-  prove (a / 2 + b) * (a / 2 + b) >= 0
 }
 
 proof fn blend_stays_low(first: F32, second: F32, a: F32, b: F32, share: F32) {
@@ -39,11 +38,6 @@ proof fn blend_stays_low(first: F32, second: F32, a: F32, b: F32, share: F32) {
   require -a <= first <= a, -b <= second <= b
 
   claim mix(first, second, share).abs() <= a * (1 - share) + b * share + 0.0002
-
-  prove (a - first) * (1.00002 - share) >= 0
-  prove (a + first) * (1.00002 - share) >= 0
-  prove (b - second) * share >= 0
-  prove (b + second) * share >= 0
 }
 
 // A slope grows away from its corner, but its share of the blend shrinks faster.
