@@ -1,10 +1,15 @@
 // These tests run the real main on a simulated machine.
-import server/scenarios { CommandResult, read_file_bytes, run_command, write_file }
+import server/scenarios {
+  CommandResult, check_concurrent, read_file_bytes, run_command, write_file,
+}
 import ./design { Pattern, Span }
 import ./preview
 
 // A street that's quick to make.
 const small = "--tile 1200 --pixels 48"
+
+// One for tests that make hundreds.
+const tiny = "--tile 500 --length 90 --width 90 --pixels 4"
 
 fn with_tool(scene: fn()) {
   scenarios.run(main, autostart: false, files: [("note", "not a picture")], scene)
@@ -201,6 +206,10 @@ test "a run that fails leaves no mix of two streets" with scenarios {
     )
     expect saved("out/notes") == "mine".bytes
   })
+}
+
+test "two runs that save in one folder at once leave one street" with scenarios {
+  with_tool(() => check_concurrent("lay out {tiny} --seed 1", "lay out {tiny} --seed 2"))
 }
 
 test "lay refuses what it can't do" with scenarios {
