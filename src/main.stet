@@ -14,6 +14,12 @@ type Command =
 
 Command is cli.Cli
 
+// Runs take turns: none changes a file until it has a lock. That it's the right one, and is held to
+// the end, is tested.
+claim before io.remove(_, _) { io.lock returned _ }
+claim before io.save(_, _) { io.lock returned _ }
+claim never uses files except [io.make_folders, io.lock, io.remove, io.save, io.read]
+
 fn lay(folder: Path, design: Design) {
   // A run that stops halfway leaves some pictures missing, and not a mix of two streets.
   claim before io.save(_, _) { remove_pictures returned _ }

@@ -2,6 +2,7 @@
 import server/scenarios {
   CommandResult, check_concurrent, read_file_bytes, run_command, write_file,
 }
+import tasks
 import ./design { Pattern, Span }
 import ./preview
 
@@ -210,6 +211,26 @@ test "a run that fails leaves no mix of two streets" with scenarios {
 
 test "two runs that save in one folder at once leave one street" with scenarios {
   with_tool(() => check_concurrent("lay out {tiny} --seed 1", "lay out {tiny} --seed 2"))
+}
+
+test "however runs overlap, stop or fail, the pictures that are left are of one street"
+    with scenarios {
+  with_tool(() => {
+    for seed in 0..4 {
+      expect run_command("lay {seed} {tiny} --seed {seed}") == CommandResult {}
+    }
+
+    expect run_command("lay out {tiny} --seed 3") == CommandResult {}
+    results =
+      simulate(() => tasks.map_index(3, seed => run_command("lay out {tiny} --seed {seed}")))
+
+    left = Picture.all.filter(picture => read_file_bytes("out/{picture.name}.ppm") is not none)
+    expect [0, 1, 2, 3].any(seed => {
+      left.all(picture => saved("out/{picture.name}.ppm") == saved("{seed}/{picture.name}.ppm"))
+    })
+
+    if results.all(result => result.exit_code == 0) { expect left.size == Picture.all.size }
+  })
 }
 
 test "lay refuses what it can't do" with scenarios {
