@@ -23,5 +23,5 @@
 - Moss is part of the ground: it's in the height picture, it holds back water, and a wheel rides on it.
 - Water flows to any of the eight pixels around it. After the rain, each puddle dries by 1.2 mm, so shallower ones vanish. Water above 65.535 mm runs off.
 - A waypoint stands for the pixel that it's in, and distances are measured between those pixels' middles. The wheel has no width, and feels only the pixels of its path.
-- `lay` replaces its own six pictures in the folder and nothing else. If it fails while saving, some are missing, but those that remain are of one street.
+- `lay` replaces its own six pictures in the folder and nothing else. If it fails while saving, some are missing, but those that remain are of one street. Runs that save in one folder at once take turns, and the last one's street stays.
 - The exit code is 2 for a wrong command line, and 1 for a file that can't be read, understood or saved.

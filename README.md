@@ -39,7 +39,7 @@ Proved:
 - The lengths that a course is divided into add up to it exactly, and are within the chosen sizes whenever that is possible. Making stones of those lengths is only tested.
 - Every height fits the height picture, for all allowed options and seeds.
 - The color, height, roughness, shine and puddle pictures that `lay` saves are of one street, and each holds its own map of it, pixel for pixel. That the maps are worked out at the same spots is only tested, as are the files' names, what their headers say, that none is left out, and the preview.
-- No picture is saved until all six old ones have been removed.
+- No picture is saved until all six old ones have been removed, and none is removed or saved until a lock has been taken. That the lock keeps two runs in one folder from mixing their streets is only tested.
 - Each bump's ground height is the number in the picture's bytes at the bump's pixel. A path starts on its first waypoint's pixel, visits each of the others, and ends on the last. `--tile` sets the scale whatever the header says. Reading the header, the pixels between waypoints and their order, the distances and printing the numbers are only tested.
 - The wheel is never below the ground under its axle, or above the path's highest point.
 

@@ -34,6 +34,7 @@ fn lay(folder: Path, design: Design) {
 
   io.make_folders(folder)
   made = street.build(design)
+  _lock = io.lock("{folder}/")
   remove_pictures(folder)
   for picture in Picture.all { io.save(path_of(picture, folder), picture.encode(made)) }
 }
