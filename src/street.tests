@@ -196,6 +196,22 @@ test "moss fills joints and never lowers the ground, and keeps off the crowns an
   expect 0 < greens[0] < greens[1] < greens[2]
 }
 
+test "moss is green in the joints, even if some stones are tiny" {
+  design = Design { ..close_up, length: Span { low: 10, high: 110 }, moss: 100, track_depth: 0 }
+  (street, paving) = (build(design), layout.pave(design))
+  var joints = 0, green_joints = 0
+  for row in 0..design.pixels {
+    for column, owner in paving.owners(street.tile, row) {
+      if owner is not none { continue }
+      [red, green, _, _] = street.texels.at(column, row).color.le_bytes()
+      joints += 1
+      if green > red { green_joints += 1 }
+    }
+  }
+
+  expect green_joints * 100 / joints >= 80
+}
+
 test "the deepest tracks, the tallest stones and the thickest moss fit the height picture" {
   (tile, size) = each((100, 10), (1000, 200), (100_000, 20_000))
   stones = Span { low: size, high: size }
