@@ -1,4 +1,4 @@
-import ./design { Pattern, Span }
+import ./design { Pattern, Percent, Span }
 import ./layout
 import ./tile { ticks }
 
@@ -58,4 +58,33 @@ test "no fitted stone is carved beyond its outline" (pattern: Pattern, seed: Int
       }
     }
   }
+}
+
+type StoneSize = Int where 10 <= it <= 200
+
+// The tile is large enough to hold many patches of moss.
+test "moss hides about the chosen share of the sand, whatever the stones' sizes" (
+  length: StoneSize,
+  width: StoneSize,
+  moss: Percent,
+  seed: Int,
+) {
+  design = Design {
+    tile: 20_000,
+    pixels: 16_384,
+    length: Span { low: length, high: 200 },
+    width: Span { low: width, high: 200 },
+    track_depth: 0,
+    moss,
+    seed,
+  }
+
+  ground = Ground(design, paving.fit([], design.frame(), 0))
+  var hidden: F32 = 0
+  for i in 0..2500 {
+    point = Point { x: i32(i % 50 * ticks / 50), y: i32(i / 50 * ticks / 50) }
+    hidden += ground.at(point, none).moss
+  }
+
+  expect (100 * hidden / 2500).is_near(F32(moss), 20)
 }
