@@ -20,7 +20,7 @@
 - A whole number of fans spans the tile, each about eleven stones wide. Their courses thin toward the ends, down to half the chosen width, and the stones there are shorter too.
 - `--joint` is the narrowest gap. A splinter that fitting leaves too thin to carve becomes sand.
 - Without `--track`, tracks lie at a quarter and three quarters of the tile. `--track-depth` is at most 30 mm, to fit the height picture, and a rut's depth varies by up to a third along its length.
-- Moss is part of the ground: it's in the height picture, it holds back water, and a wheel rides on it.
+- Moss is part of the ground: it's in the height picture, it holds back water, and a wheel rides on it. Its cushion is at most a twentieth of the smallest stone's size thick, so that it doesn't bury the stones.
 - Water flows to any of the eight pixels around it. After the rain, each puddle dries by 1.2 mm, so shallower ones vanish. Water above 65.535 mm runs off.
 - A waypoint stands for the pixel that it's in, and distances are measured between those pixels' middles. The wheel has no width, and feels only the pixels of its path.
 - `lay` replaces its own six pictures in the folder and nothing else. If it fails while saving, some are missing, but those that remain are of one street. Runs that save in one folder at once take turns, and the last one's street stays.

@@ -63,7 +63,7 @@ pub fn Ground.at(self, point: Point, owner: Int?) -> Spot {
   wear = @tracks.wear(point)
   sand = settled_sand(@swells.at(point), @hollows.at(point), wear.sunk)
   bare = @above_sand(point, owner, wear.polish)
-  bedded(bare, sand, @moss.thickness(point, wear.polish))
+  @bedded(bare, sand, @moss.thickness(point, wear.polish))
 }
 
 fn settled_sand(swell: F32, hollow: F32, sunk: F32) -> F32 {
@@ -74,16 +74,12 @@ fn settled_sand(swell: F32, hollow: F32, sunk: F32) -> F32 {
 }
 
 // Sets a bare spot on the sand, under moss that reaches `moss` above the sand.
-fn bedded(bare: Spot, sand: F32, moss: F32) -> Spot {
+fn Ground.bedded(self, bare: Spot, sand: F32, moss: F32) -> Spot {
   proved require -0.61 <= bare.height <= 21.61 and 0.9 <= sand <= 43.1 and 0 <= moss <= 6.51
   claim 0 <= result.height <= 65.5
 
   above_stone = moss - max(bare.height, 0)
-  Spot {
-    ..bare,
-    height: sand + bare.height + max(above_stone, 0),
-    moss: smoothstep(0, 1.5, above_stone),
-  }
+  Spot { ..bare, height: sand + bare.height + max(above_stone, 0), moss: @moss.cover(above_stone) }
 }
 
 // The spot with no moss on it, and with its height measured from the sand.

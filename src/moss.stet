@@ -32,6 +32,10 @@ pub fn Moss.thickness(self, point: Point, polish: F32) -> F32 {
   @cushion(favor + mix(-0.4, 0.55, @amount) - 1.7 * polish, tufts)
 }
 
+// The share of the ground that's hidden under `depth` millimeters of moss. Among small stones the
+// whole cushion is thin, so it takes less.
+pub fn Moss.cover(self, depth: F32) -> F32 { smoothstep(0, min(0.375 * @thickest, 1.5), depth) }
+
 // Moss grows where `welcome` is above 0.
 fn Moss.cushion(self, welcome: F32, tufts: F32) -> F32 {
   proved require -1 <= tufts <= 1
