@@ -1,14 +1,22 @@
 // Fits stones together. A pattern proposes blanks, and each is trimmed against its neighbors here,
 // so no pattern has to be exact for the stones to stay apart.
 import shading { Vec2 }
+import ./lookup { Lookup }
 import ./stone { Blank, Cut, Stone, extent, side_normals }
-import ./tile { Point, Tile, step_between }
+import ./tile { Point, Tile, ticks }
 
-pub type Paving { pub readonly stones: List<Stone> }
+pub type Paving { pub readonly stones: List<Stone>, lookup: Lookup }
   // Stones never overlap, on this tile or across its edges.
   claim every i in 0..@stones.size {
     every j in 0..i { are_apart(@stones[j], @stones[i]) }
   }
+  claim every number, stone in @stones { is_listed(@lookup, number, stone) }
+
+spec fn is_listed(lookup: Lookup, number: Int, stone: Stone) -> Bool {
+  every point: Point {
+    if stone.covers(point) { lookup.lists(point, number) }
+  }
+}
 
 spec fn are_apart(a: Stone, b: Stone) -> Bool {
   every point: Point { not (a.covers(point) and b.covers(point)) }
@@ -24,7 +32,8 @@ spec fn is_within(part: Stone, whole: Stone) -> Bool {
 pub fn fit(blanks: [Blank], tile: Tile, joint: F32) -> Paving {
   claim result.stones.size == blanks.size
 
-  var paving = Paving { stones: [] }
+  // A cell has room for about four stones.
+  var paving = Paving { stones: [], lookup: Lookup(ticks / (blanks.size.isqrt() / 2 + 1)) }
   for blank in blanks { paving.lay(Stone.of(blank, tile, joint), tile, joint) }
   paving
 }
@@ -38,33 +47,13 @@ pub fn Paving.owners(self, tile: Tile, row: Int) -> List<Int?> {
     every number, stone in @stones { (owner == number) == stone.covers(tile.pixel(column, row)) }
   }
 
-  nearby = @reaching(tile.middle_of(row))
-  List.filled_by(tile.pixels, column => @owner(tile.pixel(column, row), nearby))
+  List.filled_by(tile.pixels, column => @owner(tile.pixel(column, row)))
 }
 
-// The stones whose squares reach the line across the street at `y`.
-fn Paving.reaching(self, y: i32) -> List<Int> {
-  claim includes_reaching(@stones, y, result)
-
-  var numbers = List<Int>()
-  for number, stone in @stones {
-    if step_between(stone.center.y, y).abs() <= stone.reach { numbers.push(number) }
-  }
-
-  numbers
-}
-
-spec fn includes_reaching(stones: [Stone], y: i32, numbers: [Int]) -> Bool {
-  every number, stone in stones {
-    if step_between(stone.center.y, y).abs() <= stone.reach { numbers.has(number) }
-  }
-}
-
-fn Paving.owner(self, point: Point, nearby: [Int]) -> Int? {
-  proved require includes_reaching(@stones, point.y, nearby)
+fn Paving.owner(self, point: Point) -> Int? {
   claim every number, stone in @stones { (result == number) == stone.covers(point) }
 
-  for number in nearby {
+  for number in @lookup.at(point) {
     if @stones[number].covers(point) { return number }
   }
 
@@ -74,13 +63,14 @@ fn Paving.owner(self, point: Point, nearby: [Int]) -> Int? {
 fn Paving.lay(edit self, take stone: Stone, tile: Tile, joint: F32) {
   claim @stones.size == (old @stones).size + 1
 
-  for i in 0..@stones.size {
+  for i in @lookup.around(stone) {
     // Trimming only takes stone away, so stones that were apart stay apart.
     invariant every j in 0..@stones.size { is_within(@stones[j], (old @stones)[j]) }
 
     trim_apart(edit @stones[i], edit stone, tile, joint)
   }
 
+  @lookup.add(@stones.size, stone)
   @stones.push(stone)
 }
 
