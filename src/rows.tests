@@ -23,3 +23,18 @@ test "stones of one size make a running bond, across the edge too" {
     expect 40 <= shift.floor_mod(200) <= 160
   }
 }
+
+test "a long course is judged nearly as if all joints were compared" (seed: Int) {
+  var rng = random.new(seed)
+  sizes = Sizes { low: 120, high: 200 }
+  courses = List.filled_by(2, _ => staggered_joints(30_000, sizes, [], edit rng))
+  for joint in courses[0] {
+    var all: F32 = 0
+    for other in courses[1] {
+      gap = (joint - other).floor_mod(30_000)
+      all += 1 / F32(min(gap, 30_000 - gap) + 10).powi(2)
+    }
+
+    expect (crowding([joint, joint], courses[1..], 30_000) / all).is_near(1, 0.02)
+  }
+}
