@@ -45,11 +45,15 @@ pub fn gray(side: Pixels, comment: Str, pixel: fn(Int) -> u8) -> List<u8> {
   color(side, comment, i => u32(pixel(i)) * 0x01_0101)
 }
 
-// What any reader finds as pixel `i` of a 16-bit picture: its red sample, with the high byte first.
-// The pixels are the last thing in the file, at six bytes each.
+// What any reader finds as pixel `i` of a 16-bit picture, if its red, green and blue are the same.
+// The pixels are the last thing in the file, at six bytes each, with each sample's high byte first.
 pub spec fn stored(file: [u8], side: Int, i: Int) -> Int? {
   at = file.size - 6 * side * side + 6 * i
-  if 0 <= at < file.size - 1 { 256 * file[at] + file[at + 1] } else { none }
+  if 0 <= at < file.size - 5 and is_gray(file, at) { 256 * file[at] + file[at + 1] } else { none }
+}
+
+spec fn is_gray(file: [u8], at: Int) -> Bool {
+  file[at] == file[at + 2] == file[at + 4] and file[at + 1] == file[at + 3] == file[at + 5]
 }
 
 // A gray picture with 16 bits to a sample.

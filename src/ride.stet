@@ -33,6 +33,13 @@ pub fn Ride.bumps(self, picture: [u8], route: Route) -> List<Bump> {
     }
   }
 
+  // The bumps are those of the whole route, wherever the scale comes from.
+  claim if succeeds {
+    any tile_mm: Side {
+      identical(result, wheel.trace(ppm.read_deep_gray(picture).grid, tile_mm, route))
+    }
+  }
+
   // `--tile` sets the scale of any picture that can be read, whatever its header says.
   claim if ppm.read_deep_gray(picture) returns heights and @tile is some(given) {
     succeeds and identical(result, wheel.trace(heights.grid, given, route))
