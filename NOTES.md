@@ -4,6 +4,9 @@
 - **Where does water drain to, on a tile with no edge?** Nowhere but downhill: the street has no gutter, so the rain stays on it until it dries. "Can't drain" is taken to mean that water could reach no lower place without first climbing.
 - **Roughness or shine?** The spec names both. They are each other's negative, and both are written.
 - **Does the height picture include the water?** No. A wheel rolls on the bottom of a puddle, so the height picture is the solid ground, and the puddle picture is the depth of water above it.
+- **Should a joint that's wider than the stones be refused?** It's allowed, but the pattern and the carving are scaled to a stone with its joint, so stones shrink or vanish without a warning. Of 30 mm stones in fans, a 30 mm joint loses 2% and a 100 mm joint half. Rows start to lose them at a joint of four or five times the stone.
+- **Should the wheel feel the ground beyond a path's ends?** It doesn't, so within a radius of either end `wheel_mm` can be too low, by up to 6 mm on the default street. A game that loops one tile's bumps gets a jolt there, unless it rides three tiles and keeps the middle one. The alternative is to carry the path straight on at both ends.
+- **Should the number of stones have a limit?** It has none, and each takes about 1 KB of memory. So a 100 m tile of 10 mm stones is allowed, but would need some 40 GB.
 
 ## Rules that must always hold
 1. Stones never overlap, even across the tile's edge.
@@ -15,9 +18,9 @@
 7. The same options and seed always give the same street.
 
 ## Other rules
-- Stone sizes are those before fitting and chipping, which change them a little. If no mix of the chosen sizes closes a course, its stones are all stretched or squeezed alike.
+- Stone sizes are those before fitting and chipping, which change them a little, as long as the joint is narrower than the stones. If no mix of the chosen sizes closes a course, its stones are all stretched or squeezed alike.
 - The tile is at least five times the largest stone and its joint, and no stone is under 10 mm.
-- A whole number of fans spans the tile, each about eleven stones wide. Their courses thin toward the ends, down to half the chosen width, and the stones there are shorter too.
+- A whole number of fans spans the tile, each about eleven stones wide. Their courses thin toward the ends, down to half the chosen width less half a joint, and the stones there are shorter too.
 - `--joint` is the narrowest gap. A splinter that fitting leaves too thin to carve becomes sand.
 - Without `--track`, tracks lie at a quarter and three quarters of the tile. `--track-depth` is at most 30 mm, to fit the height picture, and a rut's depth varies by up to a third along its length.
 - Moss is part of the ground: it's in the height picture, it holds back water, and a wheel rides on it. Its cushion is at most a twentieth of the smallest stone's size thick, so that it doesn't bury the stones.

@@ -21,7 +21,7 @@ Build it with `stet release -o out/cobbles`. All lengths are in millimeters.
 | shine.ppm | The negative of roughness |
 | preview.ppm | The street in sunlight |
 
-The default size takes under a second. The largest, 16384 pixels, takes three minutes and 4.4 GB of memory on four cores. A 100 m tile of fans, with a million stones, takes 7 seconds.
+The default size takes under a second. The largest, 16384 pixels, takes three minutes and 4.4 GB of memory on four cores. A 100 m tile of fans, with a million stones, takes 7 seconds and 1 GB.
 
 ## ride
 `ride` follows straight lines through X,Y points, measured from the picture's top left corner, over as many tiles as you like. It prints a CSV line for each pixel on the way:
