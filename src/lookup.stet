@@ -4,11 +4,17 @@ import ./stone { Reach, Stone }
 import ./tile { Point, step_between, ticks }
 
 // A cell's side, in ticks.
-pub type Spacing = Int where 1 <= it <= ticks
+type Spacing = Int where 1 <= it <= ticks
 
 pub type Lookup { spacing: Spacing, listed: Map<(Int, Int), List<Int>> }
 
-pub fn Lookup.new(spacing: Spacing) -> Lookup { Lookup { spacing, listed: Map() } }
+fn Lookup.new(spacing: Spacing) -> Lookup { Lookup { spacing, listed: Map() } }
+
+// An empty lookup whose cells are as large as the largest square, so that a stone touches only a
+// few.
+pub fn Lookup.sized_for(stones: [Stone]) -> Lookup {
+  Lookup(2 * (stones.map(stone => stone.reach).max() else 0) + 1)
+}
 
 // Whether `number` is listed at this place.
 pub spec fn Lookup.lists(self, point: Point, number: Int) -> Bool {

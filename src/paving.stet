@@ -32,9 +32,9 @@ spec fn is_within(part: Stone, whole: Stone) -> Bool {
 pub fn fit(blanks: [Blank], tile: Tile, joint: F32) -> Paving {
   claim result.stones.size == blanks.size
 
-  // A cell has room for about four stones.
-  var paving = Paving { stones: [], lookup: Lookup(ticks / (blanks.size.isqrt() / 2 + 1)) }
-  for blank in blanks { paving.lay(Stone.of(blank, tile, joint), tile, joint) }
+  stones = blanks.map(blank => Stone.of(blank, tile, joint))
+  var paving = Paving { stones: [], lookup: Lookup.sized_for(stones) }
+  for stone in take stones { paving.lay(stone, tile, joint) }
   paving
 }
 
