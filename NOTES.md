@@ -1,9 +1,6 @@
 # Notes
 
 ## Open questions
-- **Where does water drain to, on a tile with no edge?** Nowhere but downhill: the street has no gutter, so the rain stays on it until it dries. "Can't drain" is taken to mean that water could reach no lower place without first climbing.
-- **Roughness or shine?** The spec names both. They are each other's negative, and both are written.
-- **Does the height picture include the water?** No. A wheel rolls on the bottom of a puddle, so the height picture is the solid ground, and the puddle picture is the depth of water above it.
 - **Should a joint that's wider than the stones be refused?** It's allowed, but the pattern and the carving are scaled to a stone with its joint, so stones shrink or vanish without a warning. Of 30 mm stones in fans, a 30 mm joint loses 2% and a 100 mm joint half. Rows start to lose them at a joint of four or five times the stone.
 - **Should the wheel feel the ground beyond a path's ends?** It doesn't, so within a radius of either end `wheel_mm` can be too low, by up to 6 mm on the default street. A game that loops one tile's bumps gets a jolt there, unless it rides three tiles and keeps the middle one. The alternative is to carry the path straight on at both ends.
 - **Should the number of stones have a limit?** It has none, and each takes about 1 KB of memory. So a 100 m tile of 10 mm stones is allowed, but would need some 40 GB.
@@ -23,7 +20,10 @@
 - A whole number of fans spans the tile, each about eleven stones wide. Their courses thin toward the ends, down to half the chosen width less half a joint, and the stones there are shorter too.
 - `--joint` is the narrowest gap. A splinter that fitting leaves too thin to carve becomes sand.
 - Without `--track`, tracks lie at a quarter and three quarters of the tile. `--track-depth` is at most 30 mm, to fit the height picture, and a rut's depth varies by up to a third along its length.
+- Both roughness and shine are saved, and each is the other's negative.
+- The height picture is the solid ground without the water, so a wheel rolls on the bottom of a puddle.
 - Moss is part of the ground: it's in the height picture, it holds back water, and a wheel rides on it. Its cushion is at most a twentieth of the smallest stone's size thick, so that it doesn't bury the stones.
+- The street has no gutter, and water runs only downhill. It "can't drain" where it could reach no lower place without first climbing.
 - Water flows to any of the eight pixels around it. After the rain, each puddle dries by 1.2 mm, so shallower ones vanish. Water above 65.535 mm runs off.
 - A waypoint stands for the pixel that it's in, and distances are measured between those pixels' middles. The wheel has no width, and feels only the pixels of its path.
 - `lay` replaces its own six pictures in the folder and nothing else. If it fails while saving, some are missing, but those that remain are of one street. Runs that save in one folder at once take turns, and the last one's street stays.
