@@ -296,6 +296,34 @@ test "--tile overrules the size in the picture's header" with scenarios {
   })
 }
 
+// A 100 mm tile that's 12.336 mm high, apart from some pixels, each given as column, row and
+// height.
+fn write_flat_picture(path: Str, side: Int, raised: [(Int, Int, u16)]) {
+  var levels = List.filled(side * side, u16(12_336))
+  for (column, row, level) in raised { levels[row * side + column] = level }
+  var file = "P6\n# tile 100 mm\n{side} {side}\n65535\n".into_bytes()
+  for i in 0..3 * side * side { file.put_be16(levels[i / 3]) }
+  write_file(path, file)
+}
+
+fn expect_table(arguments: Str, lines: [Str]) {
+  stdout = "distance_mm,column,row,ground_mm,wheel_mm\n{lines.join("\n")}\n"
+  expect run_command(arguments) == CommandResult { stdout }
+}
+
+test "a ride over one tile ends at the height at which it began" with scenarios {
+  with_tool(() => {
+    write_flat_picture("height.ppm", 4, [(0, 3, 23_130)])
+    expect_table("ride height.ppm 0,0 0,100", [
+      "0.000,0,0,12.336,22.087",
+      "25.000,0,1,12.336,18.934",
+      "50.000,0,2,12.336,22.087",
+      "75.000,0,3,23.130,23.130",
+      "100.000,0,0,12.336,22.087",
+    ])
+  })
+}
+
 type PictureSide = Int where 1 <= it <= 6
 type TileSide = Int where 100 <= it <= 400
 type Place = Int where -500 <= it <= 500
