@@ -296,14 +296,17 @@ test "--tile overrules the size in the picture's header" with scenarios {
   })
 }
 
-// A 100 mm tile that's 12.336 mm high, apart from some pixels, each given as column, row and
-// height.
+fn write_picture(path: Str, comments: Str, side: Int, levels: [u16]) {
+  var file = "P6\n{comments}{side} {side}\n65535\n".into_bytes()
+  for i in 0..3 * side * side { file.put_be16(levels[i / 3]) }
+  write_file(path, file)
+}
+
+// A 100 mm tile that's 12.336 mm high. Each of `raised` is a column, a row and another height.
 fn write_flat_picture(path: Str, side: Int, raised: [(Int, Int, u16)]) {
   var levels = List.filled(side * side, u16(12_336))
   for (column, row, level) in raised { levels[row * side + column] = level }
-  var file = "P6\n# tile 100 mm\n{side} {side}\n65535\n".into_bytes()
-  for i in 0..3 * side * side { file.put_be16(levels[i / 3]) }
-  write_file(path, file)
+  write_picture(path, "# tile 100 mm\n", side, levels)
 }
 
 fn expect_table(arguments: Str, lines: [Str]) {
@@ -328,13 +331,14 @@ type PictureSide = Int where 1 <= it <= 6
 type TileSide = Int where 100 <= it <= 400
 type Place = Int where -500 <= it <= 500
 type Stops = List<(Place, Place)> where 2 <= it.size <= 4
+type WheelRadius = Int where 0 <= it <= 500
+
+fn plain_pixels(stops: Stops, side: Int, tile: Int) -> List<(F64, F64)> {
+  stops.map(((x, y)) => ((F64(x * side) / F64(tile)).floor(), (F64(y * side) / F64(tile)).floor()))
+}
 
 // The distance, column and row of each pixel along a path, on the endless street.
-fn plain_path(stops: Stops, side: Int, tile: Int) -> List<(F64, F64, F64)> {
-  pixels = stops.map(((x, y)) => {
-    ((F64(x * side) / F64(tile)).floor(), (F64(y * side) / F64(tile)).floor())
-  })
-
+fn plain_path(pixels: [(F64, F64)], side: Int, tile: Int) -> List<(F64, F64, F64)> {
   var path: List<(F64, F64, F64)> = [(0, pixels[0].0, pixels[0].1)]
   for (to_column, to_row) in pixels[1..] {
     (distance, column, row) = path[path.size - 1]
@@ -350,32 +354,112 @@ fn plain_path(stops: Stops, side: Int, tile: Int) -> List<(F64, F64, F64)> {
   path
 }
 
+// Adds copies of the last leg that leaves its pixel, until they go on for over `reach` pixels.
+fn carried_on(pixels: [(F64, F64)], reach: F64) -> List<(F64, F64)> {
+  var longer = copy pixels
+  (column, row) = pixels[pixels.size - 1]
+  from = pixels.last_where(pixel => pixel != (column, row)) else return longer
+  var x = 0.0, y = 0.0
+  while x.hypot(y) <= reach {
+    x += column - from.0
+    y += row - from.1
+    longer.push((column + x, row + y))
+  }
+
+  longer
+}
+
+// A path that goes on past both ends, as far as a wheel reaches. Distances are still from its
+// start.
+fn plain_surroundings(
+  pixels: [(F64, F64)],
+  side: Int,
+  tile: Int,
+  radius: Int,
+) -> List<(F64, F64, F64)> {
+  reach = F64(radius * side) / F64(tile)
+  with_lead = carried_on(pixels.reversed(), reach).reversed()
+  lead = plain_path(with_lead[..with_lead.size - pixels.size + 1], side, tile)
+  plain_path(carried_on(with_lead, reach), side, tile)
+    .map(((distance, x, y)) => (distance - lead[lead.size - 1].0, x, y))
+}
+
+fn plain_ground(levels: [u16], side: Int, x: F64, y: F64) -> F64 {
+  pixel = y.floor_mod(F64(side)) * F64(side) + x.floor_mod(F64(side))
+  F64(levels[pixel.to_int() else panic("a path is finite")]) / 1000
+}
+
 test "ride agrees with a plain model on any picture, scale and path" (
   side: PictureSide,
   levels: [u16; 36],
   in_header: TileSide,
   given: TileSide?,
   stops: Stops,
+  radius: WheelRadius,
 ) with scenarios {
   with_tool(() => {
-    var file = "P6\n# edited\n# tile {in_header} mm\n{side} {side}\n65535\n".into_bytes()
-    for i in 0..3 * side * side { file.put_be16(levels[i / 3]) }
-    write_file("any.ppm", file)
-    var command = "ride any.ppm {stops.map(((x, y)) => "{x},{y}").join(" ")}"
+    write_picture("any.ppm", "# edited\n# tile {in_header} mm\n", side, levels)
+    var command = "ride any.ppm {stops.map(((x, y)) => "{x},{y}").join(" ")} --radius {radius}"
     if given is some(mm) { command.add(" --tile {mm}") }
     result = run_command(command)
     expect result.exit_code == 0
 
-    path = plain_path(stops, side, given else in_header)
+    tile = given else in_header
+    pixels = plain_pixels(stops, side, tile)
+    path = plain_path(pixels, side, tile)
+    surroundings = plain_surroundings(pixels, side, tile, radius)
     lines = result.stdout.lines()
     expect lines.size == 1 + path.size
     for i, (distance, x, y) in path {
       printed = lines[1 + i].split(',').map(cell => cell.to_float() else panic("it's a number"))
       (column, row) = (x.floor_mod(F64(side)), y.floor_mod(F64(side)))
-      pixel = (row * F64(side) + column).to_int() else panic("a path is finite")
       expect printed[0].is_near(distance, 0.00051)
-      expect printed[1..4] == [column, row, F64(levels[pixel]) / 1000]
+      expect printed[1..4] == [column, row, plain_ground(levels, side, x, y)]
+
+      var wheel = 0.0
+      for other in surroundings {
+        // This is the square of how far the rim is below the axle. At 0, it may come out just
+        // under.
+        square = F64(radius * radius) - (other.0 - distance).powi(2)
+        if square < -1e-7 { continue }
+        wheel = max(
+          wheel,
+          plain_ground(levels, side, other.1, other.2) + square.abs().sqrt() - F64(radius),
+        )
+      }
+
+      expect printed[4].is_near(wheel, 0.0006)
     }
+  })
+}
+
+// A ride's lines, without their distances.
+fn heights_along(arguments: Str) -> List<Text> {
+  result = run_command(arguments)
+  expect result.exit_code == 0
+  result.stdout.lines()[1..].map(line => line.split(',').list()[1..].join(","))
+}
+
+type TileCount = Int where -3 <= it <= 3
+
+test "a straight ride over whole tiles loops, and is the same as the middle of three" (
+  side: PictureSide,
+  levels: [u16; 36],
+  tile: TileSide,
+  start: (Place, Place),
+  tiles: (TileCount, TileCount),
+  radius: WheelRadius,
+) with scenarios {
+  with_tool(() => {
+    write_picture("any.ppm", "# tile {tile} mm\n", side, levels)
+    ends = [-1, 0, 1, 2].map(lap => {
+      "{start.0 + lap * tiles.0 * tile},{start.1 + lap * tiles.1 * tile}"
+    })
+
+    one = heights_along("ride any.ppm {ends[1]} {ends[2]} --radius {radius}")
+    three = heights_along("ride any.ppm {ends[0]} {ends[3]} --radius {radius}")
+    expect one.first() == one.last()
+    expect one == three[one.size - 1..2 * one.size - 1]
   })
 }
 
