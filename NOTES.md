@@ -2,7 +2,6 @@
 
 ## Open questions
 - **Should a joint that's wider than the stones be refused?** It's allowed, but the pattern and the carving are scaled to a stone with its joint, so stones shrink or vanish without a warning. Of 30 mm stones in fans, a 30 mm joint loses 2% and a 100 mm joint half. Rows start to lose them at a joint of four or five times the stone.
-- **Should the wheel feel the ground beyond a path's ends?** It doesn't, so within a radius of either end `wheel_mm` can be too low, by up to 6 mm on the default street. A game that loops one tile's bumps gets a jolt there, unless it rides three tiles and keeps the middle one. The alternative is to carry the path straight on at both ends.
 - **Should the number of stones have a limit?** It has none, and each takes about 1 KB of memory. So a 100 m tile of 10 mm stones is allowed, but would need some 40 GB.
 
 ## Rules that must always hold
@@ -13,6 +12,8 @@
 5. A wheel path uses exactly the heights stored in the height picture.
 6. The pictures match: a pixel is the same spot of the same street in all of them.
 7. The same options and seed always give the same street.
+8. A straight ride gives the same wheel heights as that stretch does in the middle of a longer ride that repeats it. So a straight ride over whole tiles ends at the height at which it began.
+9. The wheel is never above the highest ground that it feels.
 
 ## Other rules
 - Stone sizes are those before fitting and chipping, which change them a little, as long as the joint is narrower than the stones. If no mix of the chosen sizes closes a course, its stones are all stretched or squeezed alike.
@@ -25,6 +26,6 @@
 - Moss is part of the ground: it's in the height picture, it holds back water, and a wheel rides on it. Its cushion is at most a twentieth of the smallest stone's size thick, so that it doesn't bury the stones.
 - The street has no gutter, and water runs only downhill. It "can't drain" where it could reach no lower place without first climbing.
 - Water flows to any of the eight pixels around it. After the rain, each puddle dries by 1.2 mm, so shallower ones vanish. Water above 65.535 mm runs off.
-- A waypoint stands for the pixel that it's in, and distances are measured between those pixels' middles. The wheel has no width, and feels only the pixels of its path.
+- A waypoint stands for the pixel that it's in, and distances are measured between those pixels' middles. The wheel has no width, and feels only the pixels of its path, carried on past both ends.
 - `lay` replaces its own six pictures in the folder and nothing else. If it fails while saving, some are missing, but those that remain are of one street. Runs that save in one folder at once take turns, and the last one's street stays.
 - The exit code is 2 for a wrong command line, and 1 for a file that can't be read, understood or saved.

@@ -30,6 +30,10 @@ The default size takes under a second. The largest, 16384 pixels, takes three mi
 - `column` and `row` are the pixel, and `ground_mm` is its height in height.ppm.
 - `wheel_mm` is the height of the bottom of a rigid wheel, which bridges narrow joints. This is what shakes the cargo.
 
+The wheel feels the ground beyond both ends, as if the path went straight on, so it may be above the highest ground that's printed. A leg runs from one point's pixel to the next one's, and is ignored if those are the same. The first leg is repeated backward and the last one forward, step for step, as far as the wheel reaches. On a path that never leaves its first pixel, the wheel stands on the ground.
+
+So a straight ride over whole tiles loops without a jolt. But a lap that turns a corner just where it starts may end at another height. Start a lap in the middle of a straight, at least a radius from its corners. A straight along a row or a column is best, since the two parts of a slanting one may step through different pixels.
+
 The tile's size is a comment in the picture's header. If an image editor drops it, give `--tile`.
 
 ## What's proved, checked and tested

@@ -52,8 +52,8 @@ fn remove_pictures(folder: Path) {
 fn path_of(picture: Picture, folder: Path) -> Path { "{folder}/{picture.name}.ppm" }
 
 fn print_bumps(heights: Path, route: Route, options: Ride) {
-  bumps = options.bumps(io.read(heights), route)
-  io.with_stdout(add => options.write_table(bumps, add))
+  profile = options.profile(io.read(heights), route)
+  io.with_stdout(add => options.write_table(profile, add))
 }
 
 fn main() -> u8 {

@@ -327,6 +327,35 @@ test "a ride over one tile ends at the height at which it began" with scenarios 
   })
 }
 
+test "a short leg is repeated as far as the wheel reaches" with scenarios {
+  with_tool(() => {
+    write_flat_picture("height.ppm", 5, [(3, 1, 23_130)])
+    expect_table("ride height.ppm 0,20 20,20 --radius 500", [
+      "0.000,0,1,12.336,21.527",
+      "20.000,1,1,12.336,21.527",
+    ])
+  })
+}
+
+test "each end carries on its own leg, and not one that stays in its pixel" with scenarios {
+  with_tool(() => {
+    write_flat_picture("height.ppm", 5, [(2, 3, 16_705), (3, 4, 23_130)])
+    expect_table("ride height.ppm 0,0 5,5 40,20 40,40 45,45", [
+      "0.000,0,0,12.336,19.778",
+      "22.361,1,1,12.336,15.534",
+      "44.721,2,1,12.336,14.026",
+      "64.721,2,2,12.336,16.038",
+    ])
+  })
+}
+
+test "a wheel that never leaves its pixel stands on the ground" with scenarios {
+  with_tool(() => {
+    write_flat_picture("height.ppm", 4, [(0, 3, 23_130)])
+    expect_table("ride height.ppm 0,0 0,24", ["0.000,0,0,12.336,12.336"])
+  })
+}
+
 type PictureSide = Int where 1 <= it <= 6
 type TileSide = Int where 100 <= it <= 400
 type Place = Int where -500 <= it <= 500

@@ -3,7 +3,7 @@
 import cli
 import ./ppm
 import ./tile { Side }
-import ./wheel { Bump, Radius, Waypoint }
+import ./wheel { Profile, Radius, Waypoint }
 
 pub type Route = List<Waypoint> where it.size >= 2, "needs at least two points"
 
@@ -24,11 +24,11 @@ fn scale_in(comment: Str) -> Side? {
   Side.of(try number.to_int())
 }
 
-pub fn Ride.bumps(self, picture: [u8], route: Route) -> List<Bump> {
+pub fn Ride.profile(self, picture: [u8], route: Route) -> Profile {
   // Each bump's height is the very number that the picture's bytes hold at its pixel.
   claim if succeeds {
     side = ppm.read_deep_gray(picture).grid.side
-    every bump in result {
+    every bump in result.felt {
       ppm.stored(picture, side, bump.row * side + bump.column) == bump.ground
     }
   }
@@ -36,25 +36,26 @@ pub fn Ride.bumps(self, picture: [u8], route: Route) -> List<Bump> {
   // The bumps are those of the whole route, wherever the scale comes from.
   claim if succeeds {
     any tile_mm: Side {
-      identical(result, wheel.trace(ppm.read_deep_gray(picture).grid, tile_mm, route))
+      identical(result, wheel.feel(ppm.read_deep_gray(picture).grid, tile_mm, route, @radius))
     }
   }
 
   // `--tile` sets the scale of any picture that can be read, whatever its header says.
   claim if ppm.read_deep_gray(picture) returns heights and @tile is some(given) {
-    succeeds and identical(result, wheel.trace(heights.grid, given, route))
+    succeeds and identical(result, wheel.feel(heights.grid, given, route, @radius))
   }
 
   found = ppm.read_deep_gray(picture)
   tile_mm = @tile else found.comments.filter_map(scale_in).first() else fail NoScale {}
-  wheel.trace(found.grid, tile_mm, route)
+  wheel.feel(found.grid, tile_mm, route, @radius)
 }
 
 // Passes on the lines of a CSV table.
-pub fn Ride.write_table<E>(self, bumps: [Bump], add: fn([u8]) fails E) {
+pub fn Ride.write_table<E>(self, profile: Profile, add: fn([u8]) fails E) {
   add("distance_mm,column,row,ground_mm,wheel_mm\n")
-  for at, bump in bumps {
-    wheel_mm = to_mm(wheel.wheel_height(bumps, at, @radius))
+  for at in profile.start..profile.end {
+    bump = profile.felt[at]
+    wheel_mm = to_mm(wheel.wheel_height(profile.felt, at, @radius))
     add("{bump.distance.to_fixed(3)},{bump.column},{bump.row},{to_mm(bump.ground)},{wheel_mm}\n")
   }
 }

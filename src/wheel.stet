@@ -20,6 +20,13 @@ pub Waypoint is FromText {
   }
 }
 
+// A column and a row of the endless street.
+type Pixel = (Int, Int)
+
+fn Waypoint.pixel(self, side: Pixels, tile_mm: Side) -> Pixel {
+  ((@x * side).floor_div(tile_mm), (@y * side).floor_div(tile_mm))
+}
+
 pub type Radius = Int where 0 <= it <= 100_000, "must be from 0 to 100000"
 
 // One pixel of a path.
@@ -58,40 +65,93 @@ pub fn trace(heights: Grid<u16>, tile_mm: Side, path: [Waypoint]) -> List<Bump> 
 
   claim result[result.size - 1].is_at(path[path.size - 1], heights.side, tile_mm)
 
-  pixels = path.map(point => {
-    ((point.x * heights.side).floor_div(tile_mm), (point.y * heights.side).floor_div(tile_mm))
-  })
-
+  pixels = path.map(point => point.pixel(heights.side, tile_mm))
   var bumps: List<Bump> = [bump_at(heights, pixels[0].0, pixels[0].1, 0)], so_far = 0.0
-  for leg in 1..pixels.size {
-    invariant bumps.size > 0 and bumps[bumps.size - 1].is_at(path[leg - 1], heights.side, tile_mm)
-    invariant every i in 0..leg {
+  for next in 1..pixels.size {
+    invariant bumps.size > 0 and bumps[bumps.size - 1].is_at(path[next - 1], heights.side, tile_mm)
+    invariant every i in 0..next {
       any bump in bumps { bump.is_at(path[i], heights.side, tile_mm) }
     }
 
-    (column, row) = pixels[leg - 1]
-    (across, down) = (pixels[leg].0 - column, pixels[leg].1 - row)
-    length = F64(across).hypot(F64(down)) * F64(tile_mm) / F64(heights.side)
-    steps = max(across.abs(), down.abs())
-    for step in 1..steps + 1 {
-      invariant if step > steps {
-        bumps[bumps.size - 1].is_at(path[leg], heights.side, tile_mm)
+    leg = Leg(pixels[next - 1], pixels[next], heights.side, tile_mm)
+    for step in 1..leg.steps + 1 {
+      invariant if step > leg.steps {
+        bumps[bumps.size - 1].is_at(path[next], heights.side, tile_mm)
       }
 
-      bumps.push(
-        bump_at(
-          heights,
-          column + part_of(across, step, steps),
-          row + part_of(down, step, steps),
-          so_far + length * F64(step) / F64(steps),
-        )
-      )
+      bumps.push(leg.bump(heights, step, so_far))
     }
 
-    so_far += length
+    so_far += leg.length
   }
 
   bumps
+}
+
+// All the ground that a wheel feels on a ride. Its axle passes over `felt[start..end]`.
+pub data Profile { felt: List<Bump>, start: Size, end: Size } where start < end <= felt.size
+
+// A path's bumps, and those that a wheel reaches beyond its ends. There the first leg is repeated
+// backward and the last one forward, leaving out any leg that stays in its pixel.
+pub fn feel(heights: Grid<u16>, tile_mm: Side, path: [Waypoint], radius: Radius) -> Profile {
+  require path.size > 0
+
+  claim identical(result.felt[result.start..result.end], trace(heights, tile_mm, path)[..])
+  claim every bump in result.felt { bump.is_on(heights) }
+
+  var felt = trace(heights, tile_mm, path)
+  ridden = felt.size
+  pixels = path.map(point => point.pixel(heights.side, tile_mm))
+  (first, last) = (pixels[0], pixels[pixels.size - 1])
+  (some(second), some(next_to_last)) = (
+    pixels.first_where(pixel => pixel != first),
+    pixels.last_where(pixel => pixel != last),
+  ) else return Profile { felt, start: 0, end: ridden }
+
+  first_leg = Leg(first, second, heights.side, tile_mm)
+  next_leg = Leg { ..Leg(next_to_last, last, heights.side, tile_mm), from: last }
+  behind = first_leg.within_reach(heights, radius, direction: -1, so_far: 0)
+  ahead = next_leg.within_reach(heights, radius, direction: 1, so_far: felt[ridden - 1].distance)
+  felt.replace_range(0, 0, behind.reversed())
+  felt.append(ahead)
+  Profile { felt, start: behind.size, end: behind.size + ridden }
+}
+
+// A straight line from one pixel to another. Its length is in millimeters.
+data Leg { from: Pixel, across: Int, down: Int, steps: Int, length: F64 }
+
+fn Leg.new(from: Pixel, to: Pixel, side: Pixels, tile_mm: Side) -> Leg {
+  (across, down) = (to.0 - from.0, to.1 - from.1)
+  length = F64(across).hypot(F64(down)) * F64(tile_mm) / F64(side)
+  Leg { from, across, down, steps: max(across.abs(), down.abs()), length }
+}
+
+// The leg begins `so_far` millimeters along the path. Before step 0 and after its last, it repeats.
+fn Leg.bump(self, heights: Grid<u16>, step: Int, so_far: F64) -> Bump {
+  bump_at(
+    heights,
+    @from.0 + part_of(@across, step, @steps),
+    @from.1 + part_of(@down, step, @steps),
+    so_far + @length * F64(step) / F64(@steps),
+  )
+}
+
+// What a wheel at the leg's start feels ahead of it (1) or behind it (-1), nearest first.
+fn Leg.within_reach(
+  self,
+  heights: Grid<u16>,
+  radius: Radius,
+  direction: Int,
+  so_far: F64,
+) -> List<Bump> {
+  claim every bump in result { bump.is_on(heights) }
+
+  var bumps = List<Bump>()
+  loop {
+    bump = @bump(heights, direction * (bumps.size + 1), so_far)
+    if clearance(radius, (bump.distance - so_far).abs()) is none { return bumps }
+    bumps.push(bump)
+  }
 }
 
 // The nearest whole number to `step / steps` of `whole`.
@@ -115,11 +175,11 @@ fn bump_at(heights: Grid<u16>, column: Int, row: Int, distance: F64) -> Bump {
 }
 
 // The height in micrometers of the bottom of a thin, rigid wheel whose axle is above `bumps[at]`.
-// It rests on whichever pixel of the path holds it highest, so it bridges narrow joints.
+// It rests on whichever of the bumps holds it highest, so it bridges narrow joints.
 pub fn wheel_height(bumps: [Bump], at: Int, radius: Radius) -> Int {
   require 0 <= at < bumps.size
 
-  // The wheel never sinks into the ground below its axle, or floats above all of the street.
+  // The wheel never sinks into the ground below its axle, or floats above all that it feels.
   claim result >= bumps[at].ground
   claim any bump in bumps { result <= bump.ground }
 

@@ -21,6 +21,10 @@ awk 'NR % 97 == 2' bumps.csv | while IFS=, read -r _ column row ground _; do
   test "$stored" = "$ground"
 done
 
+# Such a ride loops without a jolt, even if it starts in a joint, as this one does.
+"$PROGRAM" ride street/height.ppm 1240,0 1240,2400 > lap.csv
+test "$(sed -n 2p lap.csv | cut -d, -f2-)" = "$(tail -n 1 lap.csv | cut -d, -f2-)"
+
 # The longest straight path, over a tile with thousands of stones.
 "$PROGRAM" lay square --tile 12000 --pixels 512
 "$PROGRAM" ride square/height.ppm -1000000,-1000000 1000000,1000000 > long.csv
