@@ -356,6 +356,15 @@ test "a wheel that never leaves its pixel stands on the ground" with scenarios {
   })
 }
 
+// Three of these pixels make 10 mm, though no float is a third of that.
+test "a wheel feels a pixel that's exactly a radius away, on every tile" with scenarios {
+  with_tool(() => {
+    write_flat_picture("height.ppm", 30, [(0, 17, 23_130)])
+    lines = heights_along("ride height.ppm 0,0 0,300 --radius 10")
+    expect [20, 50, 80].map(at => lines[at]) == List.filled(3, "0,20,12.336,13.130")
+  })
+}
+
 type PictureSide = Int where 1 <= it <= 6
 type TileSide = Int where 100 <= it <= 400
 type Place = Int where -500 <= it <= 500
