@@ -1,3 +1,5 @@
+import random
+
 // Each pixel's height is 10 times its row, plus its column.
 const numbered = Grid { side: 10, cells: List.filled_by(100, i => u16(i)) }
 
@@ -61,5 +63,37 @@ test "the wheel touches the ground, and no ground is inside it" (heights: [u16; 
           - F64(bump.ground) / 1000
       )
     expect gaps.all(gap => gap > -0.001) and gaps.any(gap => gap < 0.001)
+  }
+}
+
+fn wheel_heights(heights: Grid<u16>, tile_mm: Side, path: [Waypoint], radius: Radius) -> List<Int> {
+  Profile { felt, start, end } = feel(heights, tile_mm, path, radius)
+  List.filled_by(end - start, i => wheel_height(felt, start + i, radius))
+}
+
+type SmallRadius = Int where 10 <= it <= 65
+type PixelsToRadius = Int where 1 <= it <= 9
+type Radii = Int where -5 <= it <= 5
+
+// The radius is a whole number of pixels, and spikes are higher than it, so a rounding error at the
+// rim would show. The wheel goes along a row, along a column, up a 3-4-5 slope or any other way.
+test "any straight stretch feels the same, wherever it lies in a longer ride" (
+  radius: SmallRadius,
+  fineness: PixelsToRadius,
+  way: (Radii, Radii),
+  seed: Int,
+) {
+  var rng = random.new(seed)
+  (side, tile_mm) = (10 * fineness, 10 * radius)
+  cells = List.filled_by(side * side, _ => if rng.below(8) == 0 { u16(65_535) } else { 0 })
+  spikes = Grid { side, cells }
+  for (across, down) in [(way.0, 0), (0, way.1), (3, -4), way] {
+    earlier = rng.between(1, 9)
+    points = [-earlier, 0, 1, 2].map(i => Waypoint { x: i * across * radius, y: i * down * radius })
+    stretch = wheel_heights(spikes, tile_mm, points[1..3], radius)
+    start = earlier * (stretch.size - 1)
+    in_one_leg = wheel_heights(spikes, tile_mm, [points[0], points[3]], radius)
+    expect in_one_leg[start..start + stretch.size] == stretch
+    expect wheel_heights(spikes, tile_mm, points, radius) == in_one_leg
   }
 }
