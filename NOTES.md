@@ -26,6 +26,6 @@
 - Moss is part of the ground: it's in the height picture, it holds back water, and a wheel rides on it. Its cushion is at most a twentieth of the smallest stone's size thick, so that it doesn't bury the stones.
 - The street has no gutter, and water runs only downhill. It "can't drain" where it could reach no lower place without first climbing.
 - Water flows to any of the eight pixels around it. After the rain, each puddle dries by 1.2 mm, so shallower ones vanish. Water above 65.535 mm runs off.
-- A waypoint stands for the pixel that it's in, and distances are measured between those pixels' middles. The wheel has no width, and feels only the pixels of its path, carried on past both ends.
+- A waypoint stands for the pixel that it's in, and distances are measured between those pixels' middles. The wheel has no width, and feels only the pixels of its path, carried on past both ends. It feels one that's exactly a radius away.
 - `lay` replaces its own six pictures in the folder and nothing else. If it fails while saving, some are missing, but those that remain are of one street. Runs that save in one folder at once take turns, and the last one's street stays.
 - The exit code is 2 for a wrong command line, and 1 for a file that can't be read, understood or saved.

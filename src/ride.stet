@@ -55,7 +55,7 @@ pub fn Ride.write_table<E>(self, profile: Profile, add: fn([u8]) fails E) {
   add("distance_mm,column,row,ground_mm,wheel_mm\n")
   for at in profile.start..profile.end {
     bump = profile.felt[at]
-    wheel_mm = to_mm(wheel.wheel_height(profile.felt, at, @radius))
+    wheel_mm = to_mm(profile.wheel_height(at, @radius))
     add("{bump.distance.to_fixed(3)},{bump.column},{bump.row},{to_mm(bump.ground)},{wheel_mm}\n")
   }
 }

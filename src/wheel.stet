@@ -89,7 +89,12 @@ pub fn trace(heights: Grid<u16>, tile_mm: Side, path: [Waypoint]) -> List<Bump> 
 }
 
 // All the ground that a wheel feels on a ride. Its axle passes over `felt[start..end]`.
-pub data Profile { felt: List<Bump>, start: Size, end: Size } where start < end <= felt.size
+pub data Profile {
+  felt: List<Bump>,
+  strides: List<F64>,  // from each bump to the next, in millimeters
+  start: Size,
+  end: Size,
+} where start < end <= felt.size, strides.size == felt.size - 1
 
 // A path's bumps, and those that a wheel reaches beyond its ends. There the first leg is repeated
 // backward and the last one forward, leaving out any leg that stays in its pixel.
@@ -102,28 +107,45 @@ pub fn feel(heights: Grid<u16>, tile_mm: Side, path: [Waypoint], radius: Radius)
   var felt = trace(heights, tile_mm, path)
   ridden = felt.size
   pixels = path.map(point => point.pixel(heights.side, tile_mm))
-  (first, last) = (pixels[0], pixels[pixels.size - 1])
-  (some(second), some(next_to_last)) = (
-    pixels.first_where(pixel => pixel != first),
-    pixels.last_where(pixel => pixel != last),
-  ) else return Profile { felt, start: 0, end: ridden }
+  legs = List
+    .filled_by(pixels.size - 1, i => Leg(pixels[i], pixels[i + 1], heights.side, tile_mm))
+    .filter(leg => leg.steps > 0)
+  if legs.is_empty() { return Profile { felt, strides: [], start: 0, end: ridden } }
 
-  first_leg = Leg(first, second, heights.side, tile_mm)
-  next_leg = Leg { ..Leg(next_to_last, last, heights.side, tile_mm), from: last }
-  behind = first_leg.within_reach(heights, radius, direction: -1, so_far: 0)
-  ahead = next_leg.within_reach(heights, radius, direction: 1, so_far: felt[ridden - 1].distance)
-  felt.replace_range(0, 0, behind.reversed())
-  felt.append(ahead)
-  Profile { felt, start: behind.size, end: behind.size + ridden }
+  (first, last) = (legs[0], legs[legs.size - 1])
+  (behind, ahead) = (steps_felt(radius, first.stride), steps_felt(radius, last.stride))
+  last_began = felt[ridden - 1].distance - last.length
+  felt.replace_range(0, 0, List.filled_by(behind, i => first.bump(heights, i - behind, 0)))
+  felt.append(List.filled_by(ahead, i => last.bump(heights, last.steps + 1 + i, last_began)))
+
+  var strides = List.filled(behind, first.stride)
+  for leg in legs { strides.grow_by(leg.steps, leg.stride) }
+  strides.grow_by(ahead, last.stride)
+  Profile { felt, strides, start: behind, end: behind + ridden }
 }
 
-// A straight line from one pixel to another. Its length is in millimeters.
-data Leg { from: Pixel, across: Int, down: Int, steps: Int, length: F64 }
+// How many steps of one length a wheel reaches from its axle.
+fn steps_felt(radius: Radius, stride: F64) -> Size {
+  var steps: Size = 0, away = stride
+  while clearance(radius, away) is not none {
+    steps += 1
+    away += stride
+  }
+
+  steps
+}
+
+// A straight line from one pixel to another. Its length, and each step's, are in millimeters.
+data Leg { from: Pixel, across: Int, down: Int, steps: Int, length: F64, stride: F64 }
 
 fn Leg.new(from: Pixel, to: Pixel, side: Pixels, tile_mm: Side) -> Leg {
   (across, down) = (to.0 - from.0, to.1 - from.1)
+  steps = max(across.abs(), down.abs())
   length = F64(across).hypot(F64(down)) * F64(tile_mm) / F64(side)
-  Leg { from, across, down, steps: max(across.abs(), down.abs()), length }
+
+  // Unlike `length / steps`, this rounds alike for all legs of one direction.
+  slope = if steps == 0 { 0.0 } else { F64(min(across.abs(), down.abs())) / F64(steps) }
+  Leg { from, across, down, steps, length, stride: slope.hypot(1) * F64(tile_mm) / F64(side) }
 }
 
 // The leg begins `so_far` millimeters along the path. Before step 0 and after its last, it repeats.
@@ -134,24 +156,6 @@ fn Leg.bump(self, heights: Grid<u16>, step: Int, so_far: F64) -> Bump {
     @from.1 + part_of(@down, step, @steps),
     so_far + @length * F64(step) / F64(@steps),
   )
-}
-
-// What a wheel at the leg's start feels ahead of it (1) or behind it (-1), nearest first.
-fn Leg.within_reach(
-  self,
-  heights: Grid<u16>,
-  radius: Radius,
-  direction: Int,
-  so_far: F64,
-) -> List<Bump> {
-  claim every bump in result { bump.is_on(heights) }
-
-  var bumps = List<Bump>()
-  loop {
-    bump = @bump(heights, direction * (bumps.size + 1), so_far)
-    if clearance(radius, (bump.distance - so_far).abs()) is none { return bumps }
-    bumps.push(bump)
-  }
 }
 
 // The nearest whole number to `step / steps` of `whole`.
@@ -174,33 +178,41 @@ fn bump_at(heights: Grid<u16>, column: Int, row: Int, distance: F64) -> Bump {
   }
 }
 
-// The height in micrometers of the bottom of a thin, rigid wheel whose axle is above `bumps[at]`.
+// The height in micrometers of the bottom of a thin, rigid wheel whose axle is above `felt[at]`.
 // It rests on whichever of the bumps holds it highest, so it bridges narrow joints.
-pub fn wheel_height(bumps: [Bump], at: Int, radius: Radius) -> Int {
-  require 0 <= at < bumps.size
+pub fn Profile.wheel_height(self, at: Int, radius: Radius) -> Int {
+  require 0 <= at < @felt.size
 
   // The wheel never sinks into the ground below its axle, or floats above all that it feels.
-  claim result >= bumps[at].ground
-  claim any bump in bumps { result <= bump.ground }
+  claim result >= @felt[at].ground
+  claim any bump in @felt { result <= bump.ground }
 
-  var height = Int(bumps[at].ground)
+  // Strides are added up from the axle, since distances from the start round differently on each
+  // tile.
+  var height = Int(@felt[at].ground), behind = 0.0, ahead = 0.0
   for other in reverse 0..at {
-    gap = clearance(radius, bumps[at].distance - bumps[other].distance) else break
-    height = max(height, Int(bumps[other].ground) - gap)
+    behind += @strides[other]
+    gap = clearance(radius, behind) else break
+    height = max(height, Int(@felt[other].ground) - gap)
   }
 
-  for other in at + 1..bumps.size {
-    gap = clearance(radius, bumps[other].distance - bumps[at].distance) else break
-    height = max(height, Int(bumps[other].ground) - gap)
+  for other in at + 1..@felt.size {
+    ahead += @strides[other - 1]
+    gap = clearance(radius, ahead) else break
+    height = max(height, Int(@felt[other].ground) - gap)
   }
 
   height
 }
 
+// Strides that make exactly a radius may add up to more, by less than this many millimeters.
+const rounding_error = 1e-9
+
 // How many micrometers the rim is above the wheel's bottom, `away` millimeters from the axle. It's
 // none beyond the wheel, or where no ground could be high enough to touch it.
 fn clearance(radius: Radius, away: F64) -> u16? {
-  if away > F64(radius) { return none }
+  if away > F64(radius) + rounding_error { return none }
+  if away >= F64(radius) { return u16.of(1000 * radius) }
 
   rise = F64(radius) - (F64(radius * radius) - away * away).sqrt()
   u16.of((1000 * rise).round().to_int() else panic("the rim is within the radius"))

@@ -34,28 +34,30 @@ test "a path ends at its last waypoint, and skips no pixel" (from: (i8, i8), to:
 }
 
 // A pixel every 10 mm.
-fn profile(heights: [u16]) -> List<Bump> {
-  List.filled_by(heights.size, i => Bump {
+fn profile(heights: [u16]) -> Profile {
+  felt = List.filled_by(heights.size, i => Bump {
     distance: F64(10 * i),
     column: i,
     row: 0,
     ground: heights[i],
   })
+
+  Profile { felt, strides: List.filled(heights.size - 1, 10.0), start: 0, end: heights.size }
 }
 
 test "a large wheel bridges a joint that a small one drops into" {
-  bumps = profile([20_000, 20_000, 0, 20_000])
-  expect wheel_height(bumps, 2, 0) == 0 and wheel_height(bumps, 2, 9) == 0
-  expect wheel_height(bumps, 2, 26) == 18_000  // The sides of the triangle are 10, 24 and 26.
-  expect wheel_height(bumps, 1, 26) == 20_000
+  ground = profile([20_000, 20_000, 0, 20_000])
+  expect ground.wheel_height(2, 0) == 0 and ground.wheel_height(2, 9) == 0
+  expect ground.wheel_height(2, 26) == 18_000  // The sides of the triangle are 10, 24 and 26.
+  expect ground.wheel_height(1, 26) == 20_000
 }
 
 test "the wheel touches the ground, and no ground is inside it" (heights: [u16; 30], size: u8) {
-  bumps = profile(heights)
+  ground = profile(heights)
   radius = F64(size) * 2
-  for at, below in bumps {
-    axle = F64(wheel_height(bumps, at, Int(size) * 2)) / 1000 + radius
-    gaps = bumps
+  for at, below in ground.felt {
+    axle = F64(ground.wheel_height(at, Int(size) * 2)) / 1000 + radius
+    gaps = ground.felt
       .filter(bump => (bump.distance - below.distance).abs() <= radius)
       .map(
         bump => axle
@@ -67,8 +69,8 @@ test "the wheel touches the ground, and no ground is inside it" (heights: [u16; 
 }
 
 fn wheel_heights(heights: Grid<u16>, tile_mm: Side, path: [Waypoint], radius: Radius) -> List<Int> {
-  Profile { felt, start, end } = feel(heights, tile_mm, path, radius)
-  List.filled_by(end - start, i => wheel_height(felt, start + i, radius))
+  ground = feel(heights, tile_mm, path, radius)
+  List.filled_by(ground.end - ground.start, i => ground.wheel_height(ground.start + i, radius))
 }
 
 type SmallRadius = Int where 10 <= it <= 65
