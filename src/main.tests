@@ -1,6 +1,6 @@
 // These tests run the real main on a simulated machine.
 import server/scenarios {
-  CommandResult, check_concurrent, read_file_bytes, run_command, write_file,
+  CommandResult, check_concurrent, main_host, read_file_bytes, run_command, write_file,
 }
 import tasks
 import ./design { Pattern, Span }
@@ -242,6 +242,31 @@ test "lay refuses what it can't do" with scenarios {
     expect_refusal("lay out --track-depth 31", 2, "must be from 0 to 30")
     for rain in ["-1", "nan", "1e9"] { expect_refusal("lay out --rain {rain}", 2, "--rain") }
     expect_refusal("lay note {small}", 1, "note")
+  })
+}
+
+fn files_and_folders() -> (Map<Text, List<u8>>, Map<Text, Bool>) {
+  main_host().edit_disk(disk => (disk.files, disk.folders))
+}
+
+// The refusal leaves an older street as it was, and makes no folder for a new one.
+fn expect_not_laid(options: Str, message: Str) {
+  expect run_command("lay older {tiny}") == CommandResult {}
+  before = files_and_folders()
+  for folder in ["older", "new"] { expect_refusal("lay {folder} {options}", 2, message) }
+  expect files_and_folders() == before
+}
+
+test "a joint may be as wide as the smallest stone, and no wider" with scenarios {
+  with_tool(() => {
+    stones = "--pixels 64 --length 60-90 --width 30-50"
+    expect run_command("lay street {stones} --joint 30") == CommandResult {}
+
+    rule = "--joint must be no wider than the smallest stone"
+    expect_not_laid("{stones} --joint 31", rule)
+    expect_not_laid("--pixels 64 --pattern fans --joint 81", rule)
+    expect_not_laid("--length 10 --width 10 --joint 200 --pixels 512", rule)
+    expect_not_laid("--pattern fans --length 30 --width 30 --joint 100", rule)
   })
 }
 
