@@ -82,6 +82,12 @@ pub fn Design.with_joint(self, span: Span) -> Sizes {
   Sizes { low: span.low + @joint, high: span.high + @joint }
 }
 
+// In every design, each stone is at least half of the room that it's given, both ways.
+pub proof fn joints_leave_room_for_stones(design: Design) {
+  claim 2 * design.lengths().low >= design.with_joint(design.lengths()).low
+  claim 2 * design.widths().low >= design.with_joint(design.widths()).low
+}
+
 expect Span.read("120-180") == Span { low: 120, high: 180 }
 expect Span.read("150") == Span { low: 150, high: 150 }
 expect ["", "-", "5", "180-120", "120-", "-120", "10-20-30"].all(text => Span.read(text) is none)

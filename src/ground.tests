@@ -1,3 +1,4 @@
+import cli
 import ./design { Pattern, Percent, Span }
 import ./layout
 import ./tile { ticks }
@@ -61,6 +62,35 @@ test "no fitted stone is carved beyond its outline" (pattern: Pattern, seed: Int
 }
 
 type StoneSize = Int where 10 <= it <= 200
+
+// Square stones with joints as wide as themselves would cover a quarter of it.
+test "on any street that's allowed, stones show on over a tenth of the ground" (
+  pattern: Pattern,
+  length: StoneSize,
+  width: StoneSize,
+  joint: u8,
+  seed: Int,
+) {
+  for gap in [Int(joint), min(length, width)] {
+    stones = "--pattern {pattern.name} --length {length} --width {width} --joint {gap}"
+    options = "{stones} --tile {11 * (max(length, width) + gap)} --pixels 50 --seed={seed}"
+    design = cli.parse<Design>("lay", options.words().list()) catch _ {
+      expect gap > min(length, width)
+      continue
+    }
+
+    paving = layout.pave(design)
+    ground = Ground(design, paving)
+    var on_stone = 0
+    for row in 0..50 {
+      for column, owner in paving.owners(design.frame(), row) {
+        if ground.at(design.frame().pixel(column, row), owner).stone > 0 { on_stone += 1 }
+      }
+    }
+
+    expect on_stone > 50 * 50 / 10
+  }
+}
 
 // The tile is large enough to hold many patches of moss.
 test "moss hides about the chosen share of the sand, whatever the stones' sizes" (
