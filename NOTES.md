@@ -1,7 +1,6 @@
 # Notes
 
 ## Open questions
-- **Should a joint that's wider than the stones be refused?** It's allowed, but the pattern and the carving are scaled to a stone with its joint, so stones shrink or vanish without a warning. Of 30 mm stones in fans, a 30 mm joint loses 2% and a 100 mm joint half. Rows start to lose them at a joint of four or five times the stone.
 - **Should the number of stones have a limit?** It has none, and each takes about 1 KB of memory. So a 100 m tile of 10 mm stones is allowed, but would need some 40 GB.
 
 ## Rules that must always hold
@@ -14,9 +13,10 @@
 7. The same options and seed always give the same street.
 8. A straight ride gives the same wheel heights as that stretch does in the middle of a longer ride that repeats it. So a straight ride over whole tiles ends at the height at which it began.
 9. The wheel is never above the highest ground that it feels.
+10. A refused `lay` makes no folder, and changes no file.
 
 ## Other rules
-- Stone sizes are those before fitting and chipping, which change them a little, as long as the joint is narrower than the stones. If no mix of the chosen sizes closes a course, its stones are all stretched or squeezed alike.
+- Stone sizes are those before fitting and chipping, which change them a little. If no mix of the chosen sizes closes a course, its stones are all stretched or squeezed alike.
 - The tile is at least five times the largest stone and its joint, and no stone is under 10 mm.
 - A whole number of fans spans the tile, each about eleven stones wide. Their courses thin toward the ends, down to half the chosen width less half a joint, and the stones there are shorter too.
 - `--joint` is the narrowest gap. A splinter that fitting leaves too thin to carve becomes sand.

@@ -52,11 +52,18 @@ pub data Design {
 }
   where has_room(tile, length else pattern.length, width else pattern.width, joint),
     "--tile must be at least five times the largest stone and its joint",
+    is_narrow(joint, length else pattern.length, width else pattern.width),
+    "--joint must be no wider than the smallest stone, which is the least of --length and --width",
     track.all(place => 0 <= place <= tile), "--track must be from 0 to the tile's side"
 
 // With this much room, no stone can reach around the tile to meet itself.
 fn has_room(tile: Side, length: Span, width: Span, joint: Joint) -> Bool {
   5 * (max(length.high, width.high) + joint) <= tile
+}
+
+// The pattern and the carving are scaled to a stone with its joint, so a wider one eats the stones.
+fn is_narrow(joint: Joint, length: Span, width: Span) -> Bool {
+  joint <= min(length.low, width.low)
 }
 
 pub Design is cli.Cli {

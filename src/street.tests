@@ -100,10 +100,11 @@ test "the pictures match: joints are low and rough, and stones are high and smoo
 
 type Extent = Int where 10 <= it <= 400
 
-// Any mix of stones and joints, on a tile that's from the smallest allowed to twice that.
-fn odd_design(pattern: Pattern, sizes: [Extent; 4], joint: u8, room: u8, seed: Int) -> Design {
+// Any allowed mix of stones and joints, on a tile that's from the smallest allowed to twice that.
+fn odd_design(pattern: Pattern, sizes: [Extent; 4], gap: u8, room: u8, seed: Int) -> Design {
   length = Span { low: min(sizes[0], sizes[1]), high: max(sizes[0], sizes[1]) }
   width = Span { low: min(sizes[2], sizes[3]), high: max(sizes[2], sizes[3]) }
+  joint = Int(gap) % (min(length.low, width.low) + 1)
   smallest = max(5 * (max(length.high, width.high) + joint), 100)
   Design { pattern, tile: smallest + smallest * room / 255, pixels: 24, length, width, joint, seed }
 }
@@ -111,19 +112,19 @@ fn odd_design(pattern: Pattern, sizes: [Extent; 4], joint: u8, room: u8, seed: I
 test "any stones can be laid, and no joint is narrower than asked" (
   pattern: Pattern,
   sizes: [Extent; 4],
-  joint: u8,
+  gap: u8,
   room: u8,
   track_depth: TrackDepth,
   seed: Int,
 ) {
-  design = Design { ..odd_design(pattern, sizes, joint, room, seed), track_depth }
+  design = Design { ..odd_design(pattern, sizes, gap, room, seed), track_depth }
   tile = build(design).tile
   paving = layout.pave(design)
   for row in 0..tile.pixels {
     for column, owner in paving.owners(tile, row) {
       number = owner else continue
       angle = F32(row * tile.pixels + column)
-      step = tile.point_at(vec2(angle.cos(), angle.sin()).scale(0.999 * F32(joint)))
+      step = tile.point_at(vec2(angle.cos(), angle.sin()).scale(0.999 * F32(design.joint)))
       here = tile.pixel(column, row)
       near = Point { x: here.x + step.x, y: here.y + step.y }
       expect (paving.stones.find_where(stone => stone.covers(near)) else number) == number
