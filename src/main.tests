@@ -270,6 +270,16 @@ test "a joint may be as wide as the smallest stone, and no wider" with scenarios
   })
 }
 
+test "a street of more than 2000000 stones is refused before any is laid" with scenarios {
+  with_tool(() => {
+    rule = "more than 2000000 stones, so choose a smaller tile or larger stones"
+
+    // `note` is a file, so if this were allowed, it would stop short of using up the memory.
+    expect_refusal("lay note --tile 100000 --length 10 --width 10", 2, rule)
+    expect_not_laid("--pixels 64 --tile 14143 --length 10 --width 10 --joint 0", rule)
+  })
+}
+
 test "ride prints the very heights that lay saved" with scenarios {
   with_tool(() => {
     expect run_command("lay out {small} --pattern fans") == CommandResult {}
