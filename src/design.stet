@@ -95,6 +95,15 @@ pub proof fn joints_leave_room_for_stones(design: Design) {
   claim 2 * design.widths().low >= design.with_joint(design.widths()).low
 }
 
+// In every design, 2000000 stones of the middle size would cover the tile. Lengths are doubled
+// here.
+pub proof fn stones_are_limited(design: Design) {
+  spec lengths = design.with_joint(design.lengths())
+  spec widths = design.with_joint(design.widths())
+  claim 2_000_000 * (lengths.low + lengths.high) * (widths.low + widths.high)
+    >= (2 * design.tile) * (2 * design.tile)
+}
+
 expect Span.read("120-180") == Span { low: 120, high: 180 }
 expect Span.read("150") == Span { low: 150, high: 150 }
 expect ["", "-", "5", "180-120", "120-", "-120", "10-20-30"].all(text => Span.read(text) is none)

@@ -34,3 +34,34 @@ test "a joint is allowed just if every stone is at least as long and as wide" (
     }
   }
 }
+
+// Most stones this small are too many for the largest tile.
+type SmallSize = Int where 10 <= it <= 70
+
+test "a tile is allowed just if it has at most 2000000 stones of the middle size" (
+  pattern: Pattern,
+  sizes: [SmallSize; 4],
+  gap: u8,
+) {
+  joint = gap % 11
+  stones = "--length {written((sizes[0], sizes[1]))} --width {written((sizes[2], sizes[3]))}"
+  room = (F64(sizes[0] + sizes[1]) / 2 + F64(joint)) * (F64(sizes[2] + sizes[3]) / 2 + F64(joint))
+  near = (2e6 * room).sqrt().round().to_int() else panic("sizes are finite")
+  for tile in [2400, near - 1, near, near + 1, 100_000].filter(side => side <= 100_000) {
+    expect is_allowed("--pattern {pattern.name} --tile {tile} {stones} --joint {joint}")
+      == (F64(tile * tile) / room <= 2e6)
+  }
+}
+
+test "the count of stones isn't rounded, may equal the limit, and uses the pattern's sizes" {
+  for (options, largest_tile) in [
+    ("--length 10 --width 10", 14_142),
+    ("--length 10 --width 20", 20_000),
+    ("--length 10-11 --width 10-11", 14_849),
+    ("--length 10", 48_989),
+    ("--width 10 --pattern fans", 43_588),
+  ] {
+    expect is_allowed("{options} --joint 0 --tile {largest_tile}")
+    expect not is_allowed("{options} --joint 0 --tile {largest_tile + 1}")
+  }
+}
