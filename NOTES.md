@@ -1,7 +1,7 @@
 # Notes
 
 ## Open questions
-- **Should the number of stones have a limit?** It has none, and each takes about 1 KB of memory. So a 100 m tile of 10 mm stones is allowed, but would need some 40 GB.
+None.
 
 ## Rules that must always hold
 1. Stones never overlap, even across the tile's edge.

@@ -23,6 +23,7 @@ Build it with `stet release -o out/cobbles`. All lengths are in millimeters.
 
 `lay` refuses these as wrong command lines, before it makes a folder or changes a file:
 - A joint that's wider than the smallest stone. That's the lesser of the low ends of `--length` and `--width`, whether given or the pattern's defaults.
+- A street of more than 2000000 stones. For both patterns they're counted as tile × tile ÷ ((middle length + joint) × (middle width + joint)), where a middle is halfway along its range, and nothing is rounded.
 
 The default size takes under a second. The largest, 16384 pixels, takes three minutes and 4.4 GB of memory on four cores. A 100 m tile of fans, with a million stones, takes 7 seconds and 1 GB.
 

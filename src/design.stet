@@ -54,6 +54,8 @@ pub data Design {
     "--tile must be at least five times the largest stone and its joint",
     is_narrow(joint, length else pattern.length, width else pattern.width),
     "--joint must be no wider than the smallest stone, which is the least of --length and --width",
+    has_few_enough_stones(tile, length else pattern.length, width else pattern.width, joint),
+    "the street would have more than 2000000 stones, so choose a smaller tile or larger stones",
     track.all(place => 0 <= place <= tile), "--track must be from 0 to the tile's side"
 
 // With this much room, no stone can reach around the tile to meet itself.
@@ -64,6 +66,12 @@ fn has_room(tile: Side, length: Span, width: Span, joint: Joint) -> Bool {
 // The pattern and the carving are scaled to a stone with its joint, so a wider one eats the stones.
 fn is_narrow(joint: Joint, length: Span, width: Span) -> Bool {
   joint <= min(length.low, width.low)
+}
+
+// Each stone takes about 1 KB of memory. Lengths are doubled, so that no middle size is rounded.
+fn has_few_enough_stones(tile: Side, length: Span, width: Span, joint: Joint) -> Bool {
+  room = (length.low + length.high + 2 * joint) * (width.low + width.high + 2 * joint)
+  4 * tile * tile <= 2_000_000 * room
 }
 
 pub Design is cli.Cli {
