@@ -1,7 +1,7 @@
 # Notes
 
 ## Open questions
-None.
+- **Should long, thin stones count for more toward the limit of 2000000?** They count as one each, as the owner's formula says, but their memory grows with how oblong they are. `--pattern fans --tile 100000 --length 10 --width 500 --joint 0` is allowed, and had taken 12 GB when it was stopped after a minute.
 
 ## Rules that must always hold
 1. Stones never overlap, even across the tile's edge.

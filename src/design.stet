@@ -68,7 +68,7 @@ fn is_narrow(joint: Joint, length: Span, width: Span) -> Bool {
   joint <= min(length.low, width.low)
 }
 
-// Each stone takes about 1 KB of memory. Lengths are doubled, so that no middle size is rounded.
+// A square stone takes about 1 KB. Lengths are doubled, so that no middle size is rounded.
 fn has_few_enough_stones(tile: Side, length: Span, width: Span, joint: Joint) -> Bool {
   room = (length.low + length.high + 2 * joint) * (width.low + width.high + 2 * joint)
   4 * tile * tile <= 2_000_000 * room

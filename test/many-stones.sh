@@ -13,6 +13,9 @@ lay() {
 
 lay --pattern fans --tile 60000
 
+# The most stones that are allowed, which take 2 GB and somewhat longer.
+lay --pattern fans --tile 14142 --length 10 --width 10 --joint 0
+
 # About 250,000 stones that are tiny, of every size, or oblong in either direction.
 for pattern in rows fans; do
   lay --pattern $pattern --tile 5000 --length 10 --width 10 --joint 0
