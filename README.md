@@ -49,16 +49,18 @@ Proved:
 - The color, height, roughness, shine and puddle pictures that `lay` saves are of one street, and each holds its own map of it, pixel for pixel. That the maps are worked out at the same spots is only tested, as are the files' names, what their headers say, that none is left out, and the preview.
 - No picture is saved until all six old ones have been removed, and none is removed or saved until a lock has been taken. That the lock keeps two runs in one folder from mixing their streets is only tested.
 - Each bump's ground height is the number in the picture's bytes at the bump's pixel. A path starts on its first waypoint's pixel, visits each of the others, and ends on the last. `--tile` sets the scale whatever the header says. Reading the header, the pixels between waypoints and their order, the distances and printing the numbers are only tested.
-- The wheel is never below the ground under its axle, or above the path's highest point.
+- The wheel is never below the ground under its axle, or above the highest ground of its path, carried on past both ends. That ground is the picture's too. Which pixels lie past the ends, and how many the wheel reaches, are only tested.
 
 Checked on every run, which stops before saving anything if the check fails:
+- The joint is no wider than the smallest stone, and the count of stones is at most 2000000. It's proved that options which pass these checks are within both limits. That all within the limits pass, and that a refusal leaves the files alone, are only tested.
 - No wet pixel has a lower surface beside it. From that it's proved that every puddle is level, and that water could reach no lower surface without first climbing to the height of its own surface.
 
 Only tested:
 - No picture has a seam. Over an edge, the dry ground runs on to within 0.01 mm, and its color and roughness to within a fraction of a level. Rain, damp rims and the preview's light come out the same when the tile's edges are moved, though rain that has two equally low ways down may take the other one.
 - The rain comes to rest, collects in the right hollows, and isn't lost on the way.
-- Odd mixes of stones can be laid without stopping the program, and joints are at least as wide as asked.
+- Odd mixes of stones can be laid without stopping the program, and joints are at least as wide as asked. Stones of any one size show on over a tenth of the street, even with the widest joint.
 - The patterns, the tracks, the moss and the wheel's exact height.
+- A straight ride has the same wheel heights as that stretch of a longer ride that repeats it, so one over whole tiles ends as high as it began.
 - A seed repeats its street, on one core or many. The compiler also checks that making a street uses no clock, file or outside source of randomness.
 
 The scripts in test/ run the built program, and slow/largest.sh does so at the largest size.
