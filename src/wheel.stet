@@ -92,6 +92,7 @@ pub fn trace(heights: Grid<u16>, tile_mm: Side, path: [Waypoint]) -> List<Bump> 
 pub data Profile {
   felt: List<Bump>,
   strides: List<F64>,  // from each bump to the next, in millimeters
+  highest: u16,        // of the bumps, in micrometers
   start: Size,
   end: Size,
 } where start < end <= felt.size, strides.size == felt.size - 1
@@ -110,7 +111,9 @@ pub fn feel(heights: Grid<u16>, tile_mm: Side, path: [Waypoint], radius: Radius)
   legs = List
     .filled_by(pixels.size - 1, i => Leg(pixels[i], pixels[i + 1], heights.side, tile_mm))
     .filter(leg => leg.steps > 0)
-  if legs.is_empty() { return Profile { felt, strides: [], start: 0, end: ridden } }
+  if legs.is_empty() {
+    return Profile { felt, strides: [], highest: felt[0].ground, start: 0, end: ridden }
+  }
 
   (first, last) = (legs[0], legs[legs.size - 1])
   (behind, ahead) = (steps_felt(radius, first.stride), steps_felt(radius, last.stride))
@@ -121,7 +124,10 @@ pub fn feel(heights: Grid<u16>, tile_mm: Side, path: [Waypoint], radius: Radius)
   var strides = List.filled(behind, first.stride)
   for leg in legs { strides.grow_by(leg.steps, leg.stride) }
   strides.grow_by(ahead, last.stride)
-  Profile { felt, strides, start: behind, end: behind + ridden }
+
+  var highest = felt[0].ground
+  for bump in felt { highest = max(highest, bump.ground) }
+  Profile { felt, strides, highest, start: behind, end: behind + ridden }
 }
 
 // How many steps of one length a wheel reaches from its axle.
@@ -188,17 +194,19 @@ pub fn Profile.wheel_height(self, at: Int, radius: Radius) -> Int {
   claim any bump in @felt { result <= bump.ground }
 
   // Strides are added up from the axle, since distances from the start round differently on each
-  // tile.
+  // tile. Each search ends where the rim has risen above all the ground.
   var height = Int(@felt[at].ground), behind = 0.0, ahead = 0.0
   for other in reverse 0..at {
     behind += @strides[other]
     gap = clearance(radius, behind) else break
+    if height + gap >= @highest { break }
     height = max(height, Int(@felt[other].ground) - gap)
   }
 
   for other in at + 1..@felt.size {
     ahead += @strides[other - 1]
     gap = clearance(radius, ahead) else break
+    if height + gap >= @highest { break }
     height = max(height, Int(@felt[other].ground) - gap)
   }
 

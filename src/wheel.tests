@@ -42,7 +42,14 @@ fn profile(heights: [u16]) -> Profile {
     ground: heights[i],
   })
 
-  Profile { felt, strides: List.filled(heights.size - 1, 10.0), start: 0, end: heights.size }
+  highest = heights.max() else panic("there are heights")
+  Profile {
+    felt,
+    strides: List.filled(heights.size - 1, 10.0),
+    highest,
+    start: 0,
+    end: heights.size,
+  }
 }
 
 test "a large wheel bridges a joint that a small one drops into" {
