@@ -1,7 +1,7 @@
 # Notes
 
 ## Open questions
-- **Should long, thin stones count for more toward the limit of 2000000?** They count as one each, as the owner's formula says, but their memory grows with how oblong they are. `--pattern fans --tile 100000 --length 10 --width 500 --joint 0` is allowed, and had taken 12 GB when it was stopped after a minute.
+None.
 
 ## Rules that must always hold
 1. Stones never overlap, even across the tile's edge.
@@ -13,11 +13,16 @@
 7. The same options and seed always give the same street.
 8. A straight ride gives the same wheel heights as that stretch does in the middle of a longer ride that repeats it. So a straight ride over whole tiles ends at the height at which it began.
 9. The wheel is never above the highest ground that it feels.
-10. A refused `lay` makes no folder, and changes no file.
+10. A refused `lay` or `cart` makes no folder, and changes no file.
+11. The cart's wheels agree with `ride`, so over whole tiles the wheels, bed, roll and pitch end as they began.
+12. The cargo is never below the bed, and never loses more than 10 mm/s of upward speed in a millisecond.
+13. `--every` never changes the motion or the sound, or hides the hardest knock.
+14. All runs share one scale of loudness, on which level ground is silent and nothing clips. The same run gives the same sound, byte for byte.
 
 ## Other rules
 - Stone sizes are those before fitting and chipping, which change them a little. If no mix of the chosen sizes closes a course, its stones are all stretched or squeezed alike.
 - The tile is at least five times the largest stone and its joint, and no stone is under 10 mm.
+- Long, thin stones count as one each toward the limit of 2000000, whatever memory they take.
 - A whole number of fans spans the tile, each about eleven stones wide. Their courses thin toward the ends, down to half the chosen width less half a joint, and the stones there are shorter too.
 - `--joint` is the narrowest gap. A splinter that fitting leaves too thin to carve becomes sand.
 - Without `--track`, tracks lie at a quarter and three quarters of the tile. `--track-depth` is at most 30 mm, to fit the height picture, and a rut's depth varies by up to a third along its length.
@@ -26,6 +31,8 @@
 - Moss is part of the ground: it's in the height picture, it holds back water, and a wheel rides on it. Its cushion is at most a twentieth of the smallest stone's size thick, so that it doesn't bury the stones.
 - The street has no gutter, and water runs only downhill. It "can't drain" where it could reach no lower place without first climbing.
 - Water flows to any of the eight pixels around it. After the rain, each puddle dries by 1.2 mm, so shallower ones vanish. Water above 65.535 mm runs off.
-- A waypoint stands for the pixel that it's in, and distances are measured between those pixels' middles. The wheel has no width, and feels only the pixels of its path, carried on past both ends. It feels one that's exactly a radius away.
+- A waypoint stands for the pixel that it's in, and distances are measured between those pixels' middles. The wheel feels only the pixels under its tire along its path, carried on past both ends. It feels one that's exactly a radius away.
+- A tire feels the highest pixel at most half its width away along the step's row, or along its column if the leg crosses more columns than rows. A corner belongs to the leg that arrives there, and the start to the first leg that leaves its pixel. A path that never leaves its pixel ignores the tire.
+- A cart's heights are rounded to 0.001 mm before further use, and its wheels' offsets to millimeters before they're added to the points. Halves round away from zero.
 - `lay` replaces its own six pictures in the folder and nothing else. If it fails while saving, some are missing, but those that remain are of one street. Runs that save in one folder at once take turns, and the last one's street stays.
 - The exit code is 2 for a wrong command line, and 1 for a file that can't be read, understood or saved.
