@@ -36,7 +36,9 @@ The default size takes under a second. The largest, 16384 pixels, takes three mi
 
 The wheel feels the ground beyond both ends, as if the path went straight on, so it may be above the highest ground that's printed. A leg runs from one point's pixel to the next one's, and is ignored if those are the same. The first leg is repeated backward and the last one forward, step for step, as far as the wheel reaches. On a path that never leaves its first pixel, the wheel stands on the ground.
 
-So a straight ride over whole tiles loops without a jolt. But a lap that turns a corner just where it starts may end at another height. Start a lap in the middle of a straight, at least a radius from its corners. A straight along a row or a column is best, since the two parts of a slanting one may step through different pixels.
+`--tire` gives the wheel a width, from 0 (the default) to 1000, and changes only `wheel_mm`. At each step, also past the ends, the wheel feels the highest pixel at most half that width away, middle to middle, along the step's row. It looks along the column instead if the leg crosses more columns than rows. A corner belongs to the leg that arrives there, and a path that never leaves its pixel ignores the tire.
+
+A straight ride over whole tiles loops without a jolt. But a lap that turns a corner just where it starts may end at another height. Start a lap in the middle of a straight, at least a radius from its corners. A straight along a row or a column is best, since the two parts of a slanting one may step through different pixels.
 
 The tile's size is a comment in the picture's header. If an image editor drops it, give `--tile`.
 

@@ -344,6 +344,16 @@ fn write_flat_picture(path: Str, side: Int, raised: [(Int, Int, u16)]) {
   write_picture(path, "# tile 100 mm\n", side, levels)
 }
 
+// Each letter is both bytes of a pixel's height.
+fn write_lettered_picture(tile: Int, side: Int, letters: Str) {
+  write_picture(
+    "height.ppm",
+    "# tile {tile} mm\n",
+    side,
+    letters.bytes.map(byte => 257 * u16(byte)),
+  )
+}
+
 fn expect_table(arguments: Str, lines: [Str]) {
   stdout = "distance_mm,column,row,ground_mm,wheel_mm\n{lines.join("\n")}\n"
   expect run_command(arguments) == CommandResult { stdout }
@@ -400,11 +410,44 @@ test "a wheel feels a pixel that's exactly a radius away, on every tile" with sc
   })
 }
 
+test "a tire feels a pixel that's half its width away, and none further" with scenarios {
+  with_tool(() => {
+    ridge = List.filled_by(5, row => (2, row, u16(31_354)))
+    write_flat_picture("height.ppm", 5, ridge + [(4, 1, 23_130), (1, 4, 16_705)])
+    expect_table("ride height.ppm 0,0 0,60 --tire {each(40, 79)}", [
+      "0.000,0,0,12.336,22.463",
+      "20.000,0,1,12.336,23.130",
+      "40.000,0,2,12.336,22.463",
+      "60.000,0,3,12.336,20.451",
+    ])
+    expect heights_along("ride height.ppm 0,0 0,60 --tire 39")[1] == "0,1,12.336,12.336"
+    expect heights_along("ride height.ppm 0,0 0,60 --tire 1000")[1] == "0,1,12.336,31.354"
+
+    // A path that never leaves its pixel ignores the tire.
+    expect_table("ride height.ppm 0,0 0,19 --tire 1000", ["0.000,0,0,12.336,12.336"])
+  })
+}
+
+test "a tire lies across each leg, and at a corner across the one that arrives" with scenarios {
+  with_tool(() => {
+    write_lettered_picture(100, 5, "0123456789ABCDEFGHIJKLMNO")
+    expect_table("ride height.ppm 20,0 20,40 60,40 80,60 --tire 40 --radius 0", [
+      "0.000,1,0,12.593,12.850",
+      "20.000,1,1,13.878,14.135",
+      "40.000,1,2,16.962,17.219",
+      "60.000,2,2,17.219,18.504",
+      "80.000,3,2,17.476,18.761",
+      "108.284,4,3,19.018,19.018",
+    ])
+  })
+}
+
 type PictureSide = Int where 1 <= it <= 6
 type TileSide = Int where 100 <= it <= 400
 type Place = Int where -500 <= it <= 500
 type Stops = List<(Place, Place)> where 2 <= it.size <= 4
 type WheelRadius = Int where 0 <= it <= 500
+type TireWidth = Int where 0 <= it <= 500
 
 fn plain_pixels(stops: Stops, side: Int, tile: Int) -> List<(F64, F64)> {
   stops.map(((x, y)) => ((F64(x * side) / F64(tile)).floor(), (F64(y * side) / F64(tile)).floor()))
@@ -462,6 +505,30 @@ fn plain_ground(levels: [u16], side: Int, x: F64, y: F64) -> F64 {
   F64(levels[pixel.to_int() else panic("a path is finite")]) / 1000
 }
 
+// Whether the leg that arrives `distance` along a path crosses more columns than rows. It's none if
+// no leg leaves its pixel.
+fn plain_is_sideways(pixels: [(F64, F64)], mm_per_pixel: F64, distance: F64) -> Bool? {
+  var is_sideways: Bool? = none, gone = 0.0
+  for i in 1..pixels.size {
+    if pixels[i] == pixels[i - 1] { continue }
+    (across, down) = (pixels[i].0 - pixels[i - 1].0, pixels[i].1 - pixels[i - 1].1)
+    is_sideways = across.abs() > down.abs()
+    gone += across.hypot(down) * mm_per_pixel
+    if distance < gone + 1e-6 { break }
+  }
+
+  is_sideways
+}
+
+// The steps from a tire's middle pixel to all those that it covers.
+fn plain_tire(is_sideways: Bool?, side: Int, tile: Int, tire: Int) -> List<(F64, F64)> {
+  along_column = is_sideways else return [(0, 0)]
+  List
+    .filled_by(41, i => i - 20)
+    .filter(away => F64(away.abs() * tile) / F64(side) <= F64(tire) / 2)
+    .map(away => if along_column { (0.0, F64(away)) } else { (F64(away), 0.0) })
+}
+
 test "ride agrees with a plain model on any picture, scale and path" (
   side: PictureSide,
   levels: [u16; 36],
@@ -469,10 +536,13 @@ test "ride agrees with a plain model on any picture, scale and path" (
   given: TileSide?,
   stops: Stops,
   radius: WheelRadius,
+  width: TireWidth,
 ) with scenarios {
   with_tool(() => {
+    tire = each(0, width)
     write_picture("any.ppm", "# edited\n# tile {in_header} mm\n", side, levels)
     var command = "ride any.ppm {stops.map(((x, y)) => "{x},{y}").join(" ")} --radius {radius}"
+    if tire > 0 { command.add(" --tire {tire}") }
     if given is some(mm) { command.add(" --tile {mm}") }
     result = run_command(command)
     expect result.exit_code == 0
@@ -495,10 +565,11 @@ test "ride agrees with a plain model on any picture, scale and path" (
         // under.
         square = F64(radius * radius) - (other.0 - distance).powi(2)
         if square < -1e-7 { continue }
-        wheel = max(
-          wheel,
-          plain_ground(levels, side, other.1, other.2) + square.abs().sqrt() - F64(radius),
-        )
+        is_sideways = plain_is_sideways(pixels, F64(tile) / F64(side), other.0)
+        for (right, down) in plain_tire(is_sideways, side, tile, tire) {
+          ground = plain_ground(levels, side, other.1 + right, other.2 + down)
+          wheel = max(wheel, ground + square.abs().sqrt() - F64(radius))
+        }
       }
 
       expect printed[4].is_near(wheel, 0.0006)
@@ -522,15 +593,17 @@ test "a straight ride over whole tiles loops, and is the same as the middle of t
   start: (Place, Place),
   tiles: (TileCount, TileCount),
   radius: WheelRadius,
+  width: TireWidth,
 ) with scenarios {
   with_tool(() => {
+    tire = each(0, width)
     write_picture("any.ppm", "# tile {tile} mm\n", side, levels)
     ends = [-1, 0, 1, 2].map(lap => {
       "{start.0 + lap * tiles.0 * tile},{start.1 + lap * tiles.1 * tile}"
     })
 
-    one = heights_along("ride any.ppm {ends[1]} {ends[2]} --radius {radius}")
-    three = heights_along("ride any.ppm {ends[0]} {ends[3]} --radius {radius}")
+    one = heights_along("ride any.ppm {ends[1]} {ends[2]} --radius {radius} --tire {tire}")
+    three = heights_along("ride any.ppm {ends[0]} {ends[3]} --radius {radius} --tire {tire}")
     expect one.first() == one.last()
     expect one == three[one.size - 1..2 * one.size - 1]
   })
@@ -546,5 +619,6 @@ test "ride refuses a wrong picture or path" with scenarios {
     expect_refusal("ride out/height.ppm 0,0", 2, "at least two points")
     expect_refusal("ride out/height.ppm 0,0 5", 2, "such as 600,0")
     expect_refusal("ride out/height.ppm 0,0 0,1000001", 2, "such as 600,0")
+    expect_refusal("ride out/height.ppm 0,0 0,9 --tire 1001", 2, "--tire: must be from 0 to 1000")
   })
 }

@@ -3,16 +3,19 @@
 import cli
 import ./ppm
 import ./tile { Side }
-import ./wheel { Profile, Radius, Waypoint }
+import ./wheel { Profile, Radius, Tire, Waypoint }
 
 pub type Route = List<Waypoint> where it.size >= 2, "needs at least two points"
 
 pub data Ride {
   radius: Radius = 300,  // of the wheel
+  tire: Tire = 0,        // its width
   tile: Side? = none,    // the tile's side (what the picture's header says, by default)
 }
 
-pub Ride is cli.Cli { radius as "--radius MM", tile as "--tile MM" }
+pub Ride is cli.Cli {
+  radius as "--radius MM", tire as "--tire MM", tile as "--tile MM"
+}
 
 pub type NoScale {}
 
@@ -36,18 +39,21 @@ pub fn Ride.profile(self, picture: [u8], route: Route) -> Profile {
   // The bumps are those of the whole route, wherever the scale comes from.
   claim if succeeds {
     any tile_mm: Side {
-      identical(result, wheel.feel(ppm.read_deep_gray(picture).grid, tile_mm, route, @radius))
+      identical(
+        result,
+        wheel.feel(ppm.read_deep_gray(picture).grid, tile_mm, route, @radius, @tire),
+      )
     }
   }
 
   // `--tile` sets the scale of any picture that can be read, whatever its header says.
   claim if ppm.read_deep_gray(picture) returns heights and @tile is some(given) {
-    succeeds and identical(result, wheel.feel(heights.grid, given, route, @radius))
+    succeeds and identical(result, wheel.feel(heights.grid, given, route, @radius, @tire))
   }
 
   found = ppm.read_deep_gray(picture)
   tile_mm = @tile else found.comments.filter_map(scale_in).first() else fail NoScale {}
-  wheel.feel(found.grid, tile_mm, route, @radius)
+  wheel.feel(found.grid, tile_mm, route, @radius, @tire)
 }
 
 // Passes on the lines of a CSV table.

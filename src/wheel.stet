@@ -29,18 +29,30 @@ fn Waypoint.pixel(self, side: Pixels, tile_mm: Side) -> Pixel {
 
 pub type Radius = Int where 0 <= it <= 100_000, "must be from 0 to 100000"
 
+// A tire's width in millimeters.
+pub type Tire = Int where 0 <= it <= 1000, "must be from 0 to 1000"
+
 // One pixel of a path.
 pub data Bump {
   distance: F64,  // from the start, in millimeters
   column: Int,
   row: Int,
   ground: u16,  // in micrometers
-}
+  crest: u16,   // the highest ground across the tire
+} where ground <= crest
 
 pub spec fn Bump.is_on(self, heights: Grid<u16>) -> Bool {
   0 <= @column < heights.side
     and 0 <= @row < heights.side
     and @ground == heights.cells[@row * heights.side + @column]
+}
+
+// Whether the crest is the height of a pixel of the bump's row or column, at most half a tire away.
+pub spec fn Bump.has_crest_within(self, tire: Tire, heights: Grid<u16>, tile_mm: Side) -> Bool {
+  any away in -heights.side..heights.side {
+    2 * away.abs() * tile_mm <= tire * heights.side
+      and (@crest == heights.at(@column + away, @row) or @crest == heights.at(@column, @row + away))
+  }
 }
 
 // Whether a waypoint lies in the bump's pixel, on some tile.
@@ -51,11 +63,12 @@ pub spec fn Bump.is_at(self, point: Waypoint, side: Pixels, tile_mm: Side) -> Bo
 
 // The pixels on straight lines from each waypoint's pixel to the next one's. Nothing is smoothed or
 // blended, and each pixel touches the one before.
-pub fn trace(heights: Grid<u16>, tile_mm: Side, path: [Waypoint]) -> List<Bump> {
+pub fn trace(heights: Grid<u16>, tile_mm: Side, path: [Waypoint], tire: Tire = 0) -> List<Bump> {
   require path.size > 0
 
   claim result.size > 0
   claim every bump in result { bump.is_on(heights) }
+  claim every bump in result { bump.has_crest_within(tire, heights, tile_mm) }
 
   // The wheel starts at the first waypoint, passes through them all, and ends at the last.
   claim result[0].is_at(path[0], heights.side, tile_mm)
@@ -66,6 +79,7 @@ pub fn trace(heights: Grid<u16>, tile_mm: Side, path: [Waypoint]) -> List<Bump> 
   claim result[result.size - 1].is_at(path[path.size - 1], heights.side, tile_mm)
 
   pixels = path.map(point => point.pixel(heights.side, tile_mm))
+  spread = spread_of(tire, heights.side, tile_mm)
   var bumps: List<Bump> = [bump_at(heights, pixels[0].0, pixels[0].1, 0)], so_far = 0.0
   for next in 1..pixels.size {
     invariant bumps.size > 0 and bumps[bumps.size - 1].is_at(path[next - 1], heights.side, tile_mm)
@@ -74,12 +88,16 @@ pub fn trace(heights: Grid<u16>, tile_mm: Side, path: [Waypoint]) -> List<Bump> 
     }
 
     leg = Leg(pixels[next - 1], pixels[next], heights.side, tile_mm)
+
+    // The first leg that leaves the start says which way the tire lies there.
+    if bumps.size == 1 and leg.steps > 0 { bumps[0] = leg.bump(heights, 0, 0, spread) }
+
     for step in 1..leg.steps + 1 {
       invariant if step > leg.steps {
         bumps[bumps.size - 1].is_at(path[next], heights.side, tile_mm)
       }
 
-      bumps.push(leg.bump(heights, step, so_far))
+      bumps.push(leg.bump(heights, step, so_far, spread))
     }
 
     so_far += leg.length
@@ -92,41 +110,51 @@ pub fn trace(heights: Grid<u16>, tile_mm: Side, path: [Waypoint]) -> List<Bump> 
 pub data Profile {
   felt: List<Bump>,
   strides: List<F64>,  // from each bump to the next, in millimeters
-  highest: u16,        // of the bumps, in micrometers
+  highest: u16,        // of the crests, in micrometers
   start: Size,
   end: Size,
 } where start < end <= felt.size, strides.size == felt.size - 1
 
 // A path's bumps, and those that a wheel reaches beyond its ends. There the first leg is repeated
 // backward and the last one forward, leaving out any leg that stays in its pixel.
-pub fn feel(heights: Grid<u16>, tile_mm: Side, path: [Waypoint], radius: Radius) -> Profile {
+pub fn feel(
+  heights: Grid<u16>,
+  tile_mm: Side,
+  path: [Waypoint],
+  radius: Radius,
+  tire: Tire = 0,
+) -> Profile {
   require path.size > 0
 
-  claim identical(result.felt[result.start..result.end], trace(heights, tile_mm, path)[..])
+  claim identical(result.felt[result.start..result.end], trace(heights, tile_mm, path, tire)[..])
   claim every bump in result.felt { bump.is_on(heights) }
+  claim every bump in result.felt { bump.has_crest_within(tire, heights, tile_mm) }
 
-  var felt = trace(heights, tile_mm, path)
+  var felt = trace(heights, tile_mm, path, tire)
   ridden = felt.size
   pixels = path.map(point => point.pixel(heights.side, tile_mm))
   legs = List
     .filled_by(pixels.size - 1, i => Leg(pixels[i], pixels[i + 1], heights.side, tile_mm))
     .filter(leg => leg.steps > 0)
   if legs.is_empty() {
-    return Profile { felt, strides: [], highest: felt[0].ground, start: 0, end: ridden }
+    return Profile { felt, strides: [], highest: felt[0].crest, start: 0, end: ridden }
   }
 
   (first, last) = (legs[0], legs[legs.size - 1])
   (behind, ahead) = (steps_felt(radius, first.stride), steps_felt(radius, last.stride))
   last_began = felt[ridden - 1].distance - last.length
-  felt.replace_range(0, 0, List.filled_by(behind, i => first.bump(heights, i - behind, 0)))
-  felt.append(List.filled_by(ahead, i => last.bump(heights, last.steps + 1 + i, last_began)))
+  spread = spread_of(tire, heights.side, tile_mm)
+  felt.replace_range(0, 0, List.filled_by(behind, i => first.bump(heights, i - behind, 0, spread)))
+  felt.append(
+    List.filled_by(ahead, i => last.bump(heights, last.steps + 1 + i, last_began, spread))
+  )
 
   var strides = List.filled(behind, first.stride)
   for leg in legs { strides.grow_by(leg.steps, leg.stride) }
   strides.grow_by(ahead, last.stride)
 
-  var highest = felt[0].ground
-  for bump in felt { highest = max(highest, bump.ground) }
+  var highest = felt[0].crest
+  for bump in felt { highest = max(highest, bump.crest) }
   Profile { felt, strides, highest, start: behind, end: behind + ridden }
 }
 
@@ -139,6 +167,13 @@ fn steps_felt(radius: Radius, stride: F64) -> Size {
   }
 
   steps
+}
+
+// How many pixels a tire covers on each side of its middle one.
+fn spread_of(tire: Tire, side: Pixels, tile_mm: Side) -> Size {
+  claim 2 * result * tile_mm <= tire * side < 2 * (result + 1) * tile_mm
+
+  tire * side / (2 * tile_mm)
 }
 
 // A straight line from one pixel to another. Its length, and each step's, are in millimeters.
@@ -155,13 +190,30 @@ fn Leg.new(from: Pixel, to: Pixel, side: Pixels, tile_mm: Side) -> Leg {
 }
 
 // The leg begins `so_far` millimeters along the path. Before step 0 and after its last, it repeats.
-fn Leg.bump(self, heights: Grid<u16>, step: Int, so_far: F64) -> Bump {
-  bump_at(
+fn Leg.bump(self, heights: Grid<u16>, step: Int, so_far: F64, spread: Size) -> Bump {
+  middle = bump_at(
     heights,
     @from.0 + part_of(@across, step, @steps),
     @from.1 + part_of(@down, step, @steps),
     so_far + @length * F64(step) / F64(@steps),
   )
+
+  // A tire that's wider than the tile only meets the same pixels again.
+  var crest = middle.ground
+  for away in 1..min(spread, heights.side / 2) + 1 {
+    crest = max(crest, max(@beside(heights, middle, -away), @beside(heights, middle, away)))
+  }
+
+  Bump { ..middle, crest }
+}
+
+// The ground `away` pixels across the tire from a bump.
+fn Leg.beside(self, heights: Grid<u16>, bump: Bump, away: Int) -> u16 {
+  if @across.abs() > @down.abs() {
+    heights.at(bump.column, bump.row + away)
+  } else {
+    heights.at(bump.column + away, bump.row)
+  }
 }
 
 // The nearest whole number to `step / steps` of `whole`.
@@ -176,38 +228,40 @@ fn part_of(whole: Int, step: Int, steps: Int) -> Int {
 fn bump_at(heights: Grid<u16>, column: Int, row: Int, distance: F64) -> Bump {
   claim result.is_on(heights)
 
+  ground = heights.at(column, row)
   Bump {
     distance,
     column: column.floor_mod(heights.side),
     row: row.floor_mod(heights.side),
-    ground: heights.at(column, row),
+    ground,
+    crest: ground,
   }
 }
 
-// The height in micrometers of the bottom of a thin, rigid wheel whose axle is above `felt[at]`.
-// It rests on whichever of the bumps holds it highest, so it bridges narrow joints.
+// The height in micrometers of the bottom of a rigid wheel whose axle is above `felt[at]`.
+// It rests on whichever of the crests holds it highest, so it bridges narrow joints.
 pub fn Profile.wheel_height(self, at: Int, radius: Radius) -> Int {
   require 0 <= at < @felt.size
 
   // The wheel never sinks into the ground below its axle, or floats above all that it feels.
-  claim result >= @felt[at].ground
-  claim any bump in @felt { result <= bump.ground }
+  claim result >= @felt[at].crest >= @felt[at].ground
+  claim any bump in @felt { result <= bump.crest }
 
   // Strides are added up from the axle, since distances from the start round differently on each
   // tile. Each search ends where the rim has risen above all the ground.
-  var height = Int(@felt[at].ground), behind = 0.0, ahead = 0.0
+  var height = Int(@felt[at].crest), behind = 0.0, ahead = 0.0
   for other in reverse 0..at {
     behind += @strides[other]
     gap = clearance(radius, behind) else break
     if height + gap >= @highest { break }
-    height = max(height, Int(@felt[other].ground) - gap)
+    height = max(height, Int(@felt[other].crest) - gap)
   }
 
   for other in at + 1..@felt.size {
     ahead += @strides[other - 1]
     gap = clearance(radius, ahead) else break
     if height + gap >= @highest { break }
-    height = max(height, Int(@felt[other].ground) - gap)
+    height = max(height, Int(@felt[other].crest) - gap)
   }
 
   height

@@ -40,6 +40,7 @@ fn profile(heights: [u16]) -> Profile {
     column: i,
     row: 0,
     ground: heights[i],
+    crest: heights[i],
   })
 
   highest = heights.max() else panic("there are heights")
