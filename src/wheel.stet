@@ -2,8 +2,10 @@
 import ./grid { Grid }
 import ./tile { Pixels, Side }
 
-// Millimeters from the picture's top left corner.
-pub type Coordinate = Int where -1_000_000 <= it <= 1_000_000
+// Millimeters from the picture's top left corner. A cart's wheels go a little beyond the points
+// that can be given.
+pub type Coordinate = Int where -1_010_000 <= it <= 1_010_000
+type Given = Int where -1_000_000 <= it <= 1_000_000
 
 pub data Waypoint { x: Coordinate, y: Coordinate }
 
@@ -16,7 +18,7 @@ pub Waypoint is FromText {
 
   fn read(text: Str) -> Waypoint? {
     (x, y) = text.cut(',')
-    Waypoint { x: try Coordinate.of(try x.to_int()), y: try Coordinate.of(try (try y).to_int()) }
+    Waypoint { x: try Given.of(try x.to_int()), y: try Given.of(try (try y).to_int()) }
   }
 }
 
