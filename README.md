@@ -1,6 +1,6 @@
 # Cobblestones Without Seams
 
-Lays worn stones in rows or fans on a tile that wraps, and saves matching pictures of it for a game. It also prints the bumps along any wheel path, straight from the height picture.
+Lays worn stones in rows or fans on a tile that wraps, and saves matching pictures of it for a game. It also prints the bumps along any wheel path, straight from the height picture, and the motion of a cart and its cargo.
 
 Build it with `stet release -o out/cobbles`. All lengths are in millimeters.
 
@@ -8,6 +8,7 @@ Build it with `stet release -o out/cobbles`. All lengths are in millimeters.
     out/cobbles lay out/square --pattern fans --track-depth 0 --rain 0.4 --moss 70
     out/cobbles lay out/lane --tile 1800 --length 90-150 --width 80-100 --joint 12 --track 300 --track 1400 --seed 7
     out/cobbles ride out/street/height.ppm 600,0 600,4800 1500,7000 --radius 250 > out/bumps.csv
+    out/cobbles cart out/street/height.ppm 1200,0 1200,4800 > out/cart.csv
 
 ## lay
 `lay --help` lists the options. By default the tile is 2400 mm and 1024 pixels square, and carts drive from top to bottom. Look at preview.ppm first.
@@ -41,6 +42,30 @@ The wheel feels the ground beyond both ends, as if the path went straight on, so
 A straight ride over whole tiles loops without a jolt. But a lap that turns a corner just where it starts may end at another height. Start a lap in the middle of a straight, at least a radius from its corners. A straight along a row or a column is best, since the two parts of a slanting one may step through different pixels.
 
 The tile's size is a comment in the picture's header. If an image editor drops it, give `--tile`.
+
+## cart
+`cart` drives a four-wheeled cart's middle straight from one X,Y point to another. It reads pictures, points, `--radius` and `--tile` as `ride` does. Its other options are whole numbers too:
+
+| Option | Range | Default |
+|-|-|-|
+| `--tire` | 0-1000 | 50 |
+| `--gauge`, between left and right wheels | 1-10000 | 1200 |
+| `--wheelbase`, between axles | 1-10000 | 1800 |
+| `--speed`, in mm/s | 1-100000 | 3000 |
+| `--every`, in ms | 1-1000 | 10 |
+
+The run lasts the points' distance ÷ speed, rounded up to whole milliseconds. Equal points, or over 600000 ms, are a wrong command line. It prints a CSV line for time 0, each later multiple of `--every`, and the end:
+
+- `time_ms` is the time since the start.
+- `front_left_mm`, `front_right_mm`, `rear_left_mm` and `rear_right_mm` are the wheels' heights. Each wheel has the `wheel_mm` lines of a ride between the two points plus its offset from the cart's middle. They're spread evenly over the run's time, and joined by straight lines. Driving down the picture, left is the picture's right.
+- `bed_mm` is the four wheels' mean.
+- `roll_deg` is atan((left mean − right mean) ÷ gauge), and `pitch_deg` is atan((front mean − rear mean) ÷ wheelbase).
+- `hop_mm` is the cargo's height above the bed.
+- `knock_mm_s` is the hardest knock since the line before, or 0.
+
+The cargo starts on the bed, with no upward speed. Each millisecond that speed drops by 10 mm/s, and the cargo moves by it. If it's then at or below the bed, it's put on the bed and takes the bed's speed. If it had been above the bed, the speed so gained is a knock.
+
+Over whole tiles the wheels, bed, roll and pitch end as they began. The cargo may end in the air.
 
 ## What's proved, checked and tested
 Proved:

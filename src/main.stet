@@ -1,16 +1,21 @@
 // The command line, and the files that it reads and writes.
 import cli
 import io
+import ./cart { Cart }
 import ./design { Design }
 import ./pictures { Picture }
 import ./ppm
 import ./ride { NoScale, Ride, Route }
 import ./street
+import ./timeline
+import ./trip { Trip }
+import ./wheel { Waypoint }
 
 // Makes a cobbled street that repeats without seams. Lengths are in millimeters.
 type Command =
-  | lay(folder: cli.File, Design)                 // lay a street, and save its pictures in a folder
+  | lay(folder: cli.File, Design)  // lay a street, and save its pictures in a folder
   | ride(heights: cli.File, points: Route, Ride)  // print the bumps along a path of X,Y points
+  | cart(heights: cli.File, from: Waypoint, to: Waypoint, Cart)  // drive a cart from X,Y to X,Y
 
 Command is cli.Cli
 
@@ -56,18 +61,39 @@ fn print_bumps(heights: Path, route: Route, options: Ride) {
   io.with_stdout(add => options.write_table(profile, add))
 }
 
+fn drive_cart(heights: Path, way: Trip, options: Cart) {
+  run = options.drive(io.read(heights), way)
+  io.with_stdout(add => timeline.write(options, run, add))
+}
+
 fn main() -> u8 {
   command = cli.read<Command>("cobbles") catch e { return cli.report(e) }
   match command {
     :lay(folder, design) => lay(folder.path(), design) catch e {
       return io.report(1, "cobbles: {e}")
     }
-    :ride(heights, route, options) => print_bumps(heights.path(), route, options) catch e {
-      return match e {
-        io.Error(error) => io.report(1, "cobbles: {error}")
-        ppm.Unreadable(why) => io.report(1, "cobbles: {heights} {why.message}")
-        NoScale(_) => io.report(1, "cobbles: {heights} doesn't say its tile's size, so give --tile")
+    :ride(heights, route, options) => {
+      return exit_code_of(heights, () => print_bumps(heights.path(), route, options))
+    }
+    :cart(heights, from, to, options) => {
+      way = Trip(from, to, options.speed) catch refusal {
+        return cli.report(cli.invalid("cobbles", refusal.message))
       }
+
+      return exit_code_of(heights, () => drive_cart(heights.path(), way, options))
+    }
+  }
+
+  0
+}
+
+// Runs a command that reads a height picture, and reports its failure.
+fn exit_code_of(heights: cli.File, command: fn() fails io.Error | ppm.Unreadable | NoScale) -> u8 {
+  command() catch e {
+    return match e {
+      io.Error(error) => io.report(1, "cobbles: {error}")
+      ppm.Unreadable(why) => io.report(1, "cobbles: {heights} {why.message}")
+      NoScale(_) => io.report(1, "cobbles: {heights} doesn't say its tile's size, so give --tile")
     }
   }
 

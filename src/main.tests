@@ -622,3 +622,91 @@ test "ride refuses a wrong picture or path" with scenarios {
     expect_refusal("ride out/height.ppm 0,0 0,9 --tire 1001", 2, "--tire: must be from 0 to 1000")
   })
 }
+
+fn expect_timeline(arguments: Str, lines: [Str]) {
+  wheels = "front_left_mm,front_right_mm,rear_left_mm,rear_right_mm"
+  stdout = "time_ms,{wheels},bed_mm,roll_deg,pitch_deg,hop_mm,knock_mm_s\n{lines.join("\n")}\n"
+  expect run_command(arguments) == CommandResult { stdout }
+}
+
+test "a cart on level ground keeps still, and its last line is the run's end" with scenarios {
+  with_tool(() => {
+    write_lettered_picture(2400, 1, "0")
+    expect_timeline("cart height.ppm 1200,0 1200,64", [
+      "0,12.336,12.336,12.336,12.336,12.336,0.000,0.000,0.000,0",
+      "10,12.336,12.336,12.336,12.336,12.336,0.000,0.000,0.000,0",
+      "20,12.336,12.336,12.336,12.336,12.336,0.000,0.000,0.000,0",
+      "22,12.336,12.336,12.336,12.336,12.336,0.000,0.000,0.000,0",
+    ])
+  })
+}
+
+// The left wheels go over the one bump of this picture, each in its turn.
+fn write_bump() { write_lettered_picture(200, 4, "0000000000080000") }
+
+const over_bump =
+  "cart height.ppm 100,0 100,200 --gauge 100 --wheelbase 100 --radius 0 --speed 2000"
+
+test "a bump tilts the cart and throws the cargo, whose knocks show between lines" with scenarios {
+  with_tool(() => {
+    write_bump()
+    expect_timeline(over_bump, [
+      "0,12.336,12.336,12.336,12.336,12.336,0.000,0.000,0.000,0",
+      "10,13.158,12.336,12.336,12.336,12.542,0.235,0.235,0.000,0",
+      "20,13.981,12.336,12.336,12.336,12.747,0.471,0.471,0.000,0",
+      "30,13.981,12.336,12.336,12.336,12.747,0.471,0.471,0.053,0",
+      "40,13.158,12.336,12.336,12.336,12.542,0.235,0.235,0.000,40",
+      "50,12.336,12.336,12.336,12.336,12.336,0.000,0.000,0.000,0",
+      "60,12.336,12.336,13.158,12.336,12.542,0.235,-0.235,0.000,0",
+      "70,12.336,12.336,13.981,12.336,12.747,0.471,-0.471,0.000,0",
+      "80,12.336,12.336,13.981,12.336,12.747,0.471,-0.471,0.053,0",
+      "90,12.336,12.336,13.158,12.336,12.542,0.235,-0.235,0.000,40",
+      "100,12.336,12.336,12.336,12.336,12.336,0.000,0.000,0.000,0",
+    ])
+    expect_timeline("{over_bump} --every 40", [
+      "0,12.336,12.336,12.336,12.336,12.336,0.000,0.000,0.000,0",
+      "40,13.158,12.336,12.336,12.336,12.542,0.235,0.235,0.000,40",
+      "80,12.336,12.336,13.981,12.336,12.747,0.471,-0.471,0.053,0",
+      "100,12.336,12.336,12.336,12.336,12.336,0.000,0.000,0.000,40",
+    ])
+  })
+}
+
+test "a cart drives at a slant" with scenarios {
+  with_tool(() => {
+    write_lettered_picture(100, 5, "0A2C45F789A1C3EF6H8JK0M2O")
+    options = "--gauge 45 --wheelbase 70 --radius 100 --speed 1300"
+    expect_timeline("cart height.ppm 10,-20 -30,10 {options}", [
+      "0,17.219,17.771,18.504,17.990,17.871,-0.024,-0.615,0.000,0",
+      "10,15.901,18.806,19.163,18.649,18.130,-1.522,-1.271,0.000,0",
+      "20,14.715,19.743,19.710,19.301,18.367,-2.938,-1.863,0.012,0",
+      "30,16.033,18.820,18.128,19.829,18.203,-2.855,-1.270,0.000,28",
+      "39,17.219,17.990,16.705,20.303,18.054,-2.779,-0.736,0.000,0",
+    ])
+  })
+}
+
+test "cart refuses a wrong picture, run or option" with scenarios {
+  with_tool(() => {
+    write_bump()
+    write_small_picture("edited.ppm")
+    for (arguments, exit_code, message) in [
+      ("missing 0,0 0,9", 1, "no such file"),
+      ("note 0,0 0,9", 1, "isn't a binary PPM"),
+      ("edited.ppm 0,0 0,9", 1, "so give --tile"),
+      ("height.ppm 5,5 5,5", 2, "points must differ"),
+      ("missing 5,5 5,5", 2, "points must differ"),
+      ("height.ppm 0,0 0,6001 --speed 10", 2, "600000"),
+      ("height.ppm 0,0", 2, "too few arguments"),
+      ("height.ppm 0,0 0,9 9,9", 2, "too many arguments"),
+      ("height.ppm 0,0 0,1000001", 2, "such as 600,0"),
+      ("height.ppm 0,0 0,9 --tire 1001", 2, "--tire: must be from 0 to 1000"),
+      ("height.ppm 0,0 0,9 --gauge 0", 2, "--gauge: must be from 1 to 10000"),
+      ("height.ppm 0,0 0,9 --wheelbase 10001", 2, "--wheelbase: must be from 1 to 10000"),
+      ("height.ppm 0,0 0,9 --speed 0", 2, "--speed: must be from 1 to 100000"),
+      ("height.ppm 0,0 0,9 --every 0", 2, "--every: must be from 1 to 1000"),
+    ] {
+      expect_refusal("cart {arguments}", exit_code, message)
+    }
+  })
+}

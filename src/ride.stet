@@ -27,6 +27,10 @@ fn scale_in(comment: Str) -> Side? {
   Side.of(try number.to_int())
 }
 
+pub fn scale_of(picture: ppm.DeepGray, given: Side?) -> Side {
+  given else picture.comments.filter_map(scale_in).first() else fail NoScale {}
+}
+
 pub fn Ride.profile(self, picture: [u8], route: Route) -> Profile {
   // Each bump's height is the very number that the picture's bytes hold at its pixel.
   claim if succeeds {
@@ -52,8 +56,7 @@ pub fn Ride.profile(self, picture: [u8], route: Route) -> Profile {
   }
 
   found = ppm.read_deep_gray(picture)
-  tile_mm = @tile else found.comments.filter_map(scale_in).first() else fail NoScale {}
-  wheel.feel(found.grid, tile_mm, route, @radius, @tire)
+  wheel.feel(found.grid, scale_of(found, @tile), route, @radius, @tire)
 }
 
 // Passes on the lines of a CSV table.
@@ -66,7 +69,7 @@ pub fn Ride.write_table<E>(self, profile: Profile, add: fn([u8]) fails E) {
   }
 }
 
-fn to_mm(micrometers: Int) -> Text { "{micrometers / 1000}.{(micrometers % 1000).zero_pad(3)}" }
+pub fn to_mm(micrometers: Int) -> Text { "{micrometers / 1000}.{(micrometers % 1000).zero_pad(3)}" }
 
 expect [0, 7, 40_050, 65_535].map(to_mm) == ["0.000", "0.007", "40.050", "65.535"]
 expect scale_in(scale_comment(2400)) == 2400 and scale_in("tile 0 mm") is none

@@ -1,0 +1,104 @@
+// A four-wheeled cart's motion, millisecond by millisecond.
+import arrays
+import cli
+import ./cargo { Cargo }
+import ./grid { Grid }
+import ./ppm
+import ./ride
+import ./tile { Side }
+import ./trip { Corner, Milliseconds, Spacing, Speed, Trip }
+import ./wheel { Radius, Tire }
+
+pub type Interval = Int where 1 <= it <= 1000, "must be from 1 to 1000"
+
+pub data Cart {
+  radius: Radius = 300,       // of the wheels
+  tire: Tire = 50,            // their width
+  gauge: Spacing = 1200,      // between the left and right wheels
+  wheelbase: Spacing = 1800,  // between the axles
+  speed: Speed = 3000,        // in millimeters a second
+  interval: Interval = 10,    // the milliseconds between lines
+  tile: Side? = none,         // the tile's side (what the picture's header says, by default)
+}
+
+pub Cart is cli.Cli {
+  radius as "--radius MM",
+  tire as "--tire MM",
+  gauge as "--gauge MM",
+  wheelbase as "--wheelbase MM",
+  interval as "--every MS",
+  tile as "--tile MM"
+}
+
+// The heights of the wheels at one time, in micrometers.
+pub data Pose { front_left: u16, front_right: u16, rear_left: u16, rear_right: u16 }
+
+pub fn Pose.wheels(self) -> [Int; 4] { [@front_left, @front_right, @rear_left, @rear_right] }
+
+pub fn Pose.bed(self) -> Int { (@wheels().sum() + 2) / 4 }
+
+pub fn Cart.roll(self, pose: Pose) -> F64 {
+  tilt(Int(pose.front_left) + pose.rear_left - pose.front_right - pose.rear_right, @gauge)
+}
+
+pub fn Cart.pitch(self, pose: Pose) -> F64 {
+  tilt(Int(pose.front_left) + pose.front_right - pose.rear_left - pose.rear_right, @wheelbase)
+}
+
+// In degrees. Two wheels' heights add up to `excess` micrometers more than the other two's.
+fn tilt(excess: Int, apart: Spacing) -> F64 {
+  (F64(excess) / F64(2000 * apart)).atan().to_degrees()
+}
+
+// These have an item for each millisecond from 0 to the run's end, both included.
+pub data Run { poses: List<Pose>, cargo: List<Cargo> } where 2 <= poses.size == cargo.size
+
+pub fn Run.end(self) -> Int { @poses.size - 1 }
+
+pub fn Run.hop(self, ms: Int) -> Int { @cargo[ms].height - @poses[ms].bed() }
+
+pub fn Cart.drive(self, picture: [u8], way: Trip) -> Run {
+  found = ppm.read_deep_gray(picture)
+  tile_mm = ride.scale_of(found, @tile)
+  [front_left, front_right, rear_left, rear_right] = arrays.map(
+    [Corner.front_left, :front_right, :rear_left, :rear_right],
+    corner => spread_over(@ride_of(corner, found.grid, tile_mm, way), way.ms),
+  )
+
+  poses = List.filled_by(way.ms + 1, ms => Pose {
+    front_left: front_left[ms],
+    front_right: front_right[ms],
+    rear_left: rear_left[ms],
+    rear_right: rear_right[ms],
+  })
+
+  Run { poses, cargo: cargo.carry(poses.map(pose => pose.bed())) }
+}
+
+// The heights that `ride` gives for one of the wheels.
+fn Cart.ride_of(self, corner: Corner, heights: Grid<u16>, tile_mm: Side, way: Trip) -> List<u16> {
+  profile = wheel.feel(heights, tile_mm, way.path_of(corner, @gauge, @wheelbase), @radius, @tire)
+  List.filled_by(
+    profile.end - profile.start,
+    i => u16(profile.wheel_height(profile.start + i, @radius)),
+  )
+}
+
+// The height at each millisecond, when `heights` are evenly spaced and joined by straight lines.
+fn spread_over(heights: [u16], end: Milliseconds) -> List<u16> {
+  require heights.size > 0
+
+  claim result.size == end + 1
+  claim result[0] == heights[0] and result[end] == heights[heights.size - 1]
+
+  List.filled_by(end + 1, ms => height_at(heights, ms, end))
+}
+
+fn height_at(heights: [u16], ms: Int, end: Milliseconds) -> u16 {
+  along = ms * (heights.size - 1)
+  (line, past) = (along / end, along % end)
+  if past == 0 { return heights[line] }
+
+  weighted = heights[line] * (end - past) + heights[line + 1] * past
+  u16((2 * weighted + end) / (2 * end))
+}
