@@ -1,7 +1,7 @@
 # Notes
 
 ## Open questions
-None.
+- **May `--sound` name the height picture itself?** The ticket doesn't say. It's refused as a wrong command line, since the picture would be lost.
 
 ## Rules that must always hold
 1. Stones never overlap, even across the tile's edge.
@@ -35,4 +35,5 @@ None.
 - A tire feels the highest pixel at most half its width away along the step's row, or along its column if the leg crosses more columns than rows. A corner belongs to the leg that arrives there, and the start to the first leg that leaves its pixel. A path that never leaves its pixel ignores the tire.
 - A cart's heights are rounded to 0.001 mm before further use, and its wheels' offsets to millimeters before they're added to the points. Halves round away from zero.
 - `lay` replaces its own six pictures in the folder and nothing else. If it fails while saving, some are missing, but those that remain are of one street. Runs that save in one folder at once take turns, and the last one's street stays.
+- `cart` saves its sound whole or not at all, before it prints anything, and makes no folder for it. A clack starts at its knock's time, so one at the run's end is heard at the start.
 - The exit code is 2 for a wrong command line, and 1 for a file that can't be read, understood or saved.

@@ -8,7 +8,7 @@ Build it with `stet release -o out/cobbles`. All lengths are in millimeters.
     out/cobbles lay out/square --pattern fans --track-depth 0 --rain 0.4 --moss 70
     out/cobbles lay out/lane --tile 1800 --length 90-150 --width 80-100 --joint 12 --track 300 --track 1400 --seed 7
     out/cobbles ride out/street/height.ppm 600,0 600,4800 1500,7000 --radius 250 > out/bumps.csv
-    out/cobbles cart out/street/height.ppm 1200,0 1200,4800 > out/cart.csv
+    out/cobbles cart out/street/height.ppm 1200,0 1200,4800 --sound out/cart.wav > out/cart.csv
 
 ## lay
 `lay --help` lists the options. By default the tile is 2400 mm and 1024 pixels square, and carts drive from top to bottom. Look at preview.ppm first.
@@ -66,6 +66,8 @@ The run lasts the points' distance ÷ speed, rounded up to whole milliseconds. E
 The cargo starts on the bed, with no upward speed. Each millisecond that speed drops by 10 mm/s, and the cargo moves by it. If it's then at or below the bed, it's put on the bed and takes the bed's speed. If it had been above the bed, the speed so gained is a knock.
 
 Over whole tiles the wheels, bed, roll and pitch end as they began. The cargo may end in the air.
+
+`--sound FILE` also saves a mono 16-bit WAV, with 48 samples for each millisecond. It rumbles as the wheels rise and fall, and clacks at each knock, louder for harder ones. All runs share one scale of loudness, so level ground is silent and a slow cart is quiet. Whatever rings past the end wraps to the start, so whole tiles loop without a click. FILE can't be the height picture, and a refused run changes no file.
 
 ## What's proved, checked and tested
 Proved:

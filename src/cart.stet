@@ -19,6 +19,7 @@ pub data Cart {
   speed: Speed = 3000,        // in millimeters a second
   interval: Interval = 10,    // the milliseconds between lines
   tile: Side? = none,         // the tile's side (what the picture's header says, by default)
+  sound: cli.File? = none,    // also save the cart's noise, as a WAV
 }
 
 pub Cart is cli.Cli {
@@ -27,7 +28,8 @@ pub Cart is cli.Cli {
   gauge as "--gauge MM",
   wheelbase as "--wheelbase MM",
   interval as "--every MS",
-  tile as "--tile MM"
+  tile as "--tile MM",
+  sound as "--sound FILE"
 }
 
 // The heights of the wheels at one time, in micrometers.

@@ -6,6 +6,7 @@ import ./design { Design }
 import ./pictures { Picture }
 import ./ppm
 import ./ride { NoScale, Ride, Route }
+import ./sound
 import ./street
 import ./timeline
 import ./trip { Trip }
@@ -19,11 +20,22 @@ type Command =
 
 Command is cli.Cli
 
-// Runs take turns: none changes a file until it has a lock. That it's the right one, and is held to
-// the end, is tested.
+// Runs take turns: none changes a picture until it has a lock. That it's the right one, and is held
+// to the end, is tested. A sound is one file that's replaced whole, so it needs none.
 claim before io.remove(_, _) { io.lock returned _ }
-claim before io.save(_, _) { io.lock returned _ }
-claim never uses files except [io.make_folders, io.lock, io.remove, io.save, io.read]
+
+claim before io.save(_, file) {
+  io.lock returned _ or (last sound.to_wav returned wav and file == wav)
+}
+
+claim never uses files except [
+  io.make_folders,
+  io.lock,
+  io.remove,
+  io.save,
+  io.read,
+  io.is_same_file,
+]
 
 fn lay(folder: Path, design: Design) {
   // A run that stops halfway leaves some pictures missing, and not a mix of two streets.
@@ -61,8 +73,22 @@ fn print_bumps(heights: Path, route: Route, options: Ride) {
   io.with_stdout(add => options.write_table(profile, add))
 }
 
+type SoundOverPicture {}
+
 fn drive_cart(heights: Path, way: Trip, options: Cart) {
+  // A refused run changes no file, and the sound that's saved is that of the run.
+  claim before io.save(_, file) {
+    last Cart.drive returned driven and file == sound.to_wav(driven)
+  }
+
   run = options.drive(io.read(heights), way)
+
+  // This comes first, so that a sound that can't be saved leaves nothing printed.
+  if options.sound is some(file) {
+    if io.is_same_file(file.path(), heights) { fail SoundOverPicture {} }
+    io.save(file.path(), sound.to_wav(run))
+  }
+
   io.with_stdout(add => timeline.write(options, run, add))
 }
 
@@ -88,12 +114,16 @@ fn main() -> u8 {
 }
 
 // Runs a command that reads a height picture, and reports its failure.
-fn exit_code_of(heights: cli.File, command: fn() fails io.Error | ppm.Unreadable | NoScale) -> u8 {
+fn exit_code_of(
+  heights: cli.File,
+  command: fn() fails io.Error | ppm.Unreadable | NoScale | SoundOverPicture,
+) -> u8 {
   command() catch e {
     return match e {
       io.Error(error) => io.report(1, "cobbles: {error}")
       ppm.Unreadable(why) => io.report(1, "cobbles: {heights} {why.message}")
       NoScale(_) => io.report(1, "cobbles: {heights} doesn't say its tile's size, so give --tile")
+      SoundOverPicture(_) => cli.report(cli.invalid("cobbles", "--sound is the height picture"))
     }
   }
 

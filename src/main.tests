@@ -663,7 +663,7 @@ test "a bump tilts the cart and throws the cargo, whose knocks show between line
       "90,12.336,12.336,13.158,12.336,12.542,0.235,-0.235,0.000,40",
       "100,12.336,12.336,12.336,12.336,12.336,0.000,0.000,0.000,0",
     ])
-    expect_timeline("{over_bump} --every 40", [
+    expect_timeline("{over_bump} --every 40 --sound cart.wav", [
       "0,12.336,12.336,12.336,12.336,12.336,0.000,0.000,0.000,0",
       "40,13.158,12.336,12.336,12.336,12.542,0.235,0.235,0.000,40",
       "80,12.336,12.336,13.981,12.336,12.747,0.471,-0.471,0.053,0",
@@ -686,10 +686,12 @@ test "a cart drives at a slant" with scenarios {
   })
 }
 
-test "cart refuses a wrong picture, run or option" with scenarios {
+test "cart refuses a wrong picture, run or option, and changes no file" with scenarios {
   with_tool(() => {
     write_bump()
     write_small_picture("edited.ppm")
+    write_file("older.wav", "an older sound")
+    before = files_and_folders()
     for (arguments, exit_code, message) in [
       ("missing 0,0 0,9", 1, "no such file"),
       ("note 0,0 0,9", 1, "isn't a binary PPM"),
@@ -706,8 +708,14 @@ test "cart refuses a wrong picture, run or option" with scenarios {
       ("height.ppm 0,0 0,9 --speed 0", 2, "--speed: must be from 1 to 100000"),
       ("height.ppm 0,0 0,9 --every 0", 2, "--every: must be from 1 to 1000"),
     ] {
-      expect_refusal("cart {arguments}", exit_code, message)
+      for saving in ["", " --sound older.wav", " --sound new.wav"] {
+        expect_refusal("cart {arguments}{saving}", exit_code, message)
+      }
     }
+
+    expect_refusal("{over_bump} --sound height.ppm", 2, "--sound is the height picture")
+    expect_refusal("{over_bump} --sound missing/cart.wav", 1, "missing/cart.wav")
+    expect files_and_folders() == before
   })
 }
 
@@ -812,15 +820,18 @@ test "over whole tiles, a cart's wheels, bed, roll and pitch end as they began" 
   tile: TileSide,
   start: (Place, Place),
   tiles: (TileCount, TileCount),
-  any_cart: Cart,
+  radius: wheel.Radius,
+  tire: wheel.Tire,
+  gauge: trip.Spacing,
+  wheelbase: trip.Spacing,
 ) with scenarios {
   if tiles == (0, 0) { return }
 
   with_tool(() => {
     write_picture("any.ppm", "# tile {tile} mm\n", side, levels)
     points = "{start.0},{start.1} {start.0 + tiles.0 * tile},{start.1 + tiles.1 * tile}"
-    wheels = "--radius {any_cart.radius} --tire {any_cart.tire}"
-    frame = "--gauge {any_cart.gauge} --wheelbase {any_cart.wheelbase}"
+    wheels = "--radius {radius} --tire {tire}"
+    frame = "--gauge {gauge} --wheelbase {wheelbase}"
     lines = thousandths_from("cart any.ppm {points} {wheels} {frame}")
     expect lines[0][1..8] == lines[lines.size - 1][1..8]
   })
@@ -832,5 +843,48 @@ test "a cart's defaults are those that README.md gives" with scenarios {
     command = "cart out/height.ppm 0,0 300,1200"
     defaults = "--radius 300 --tire 50 --gauge 1200 --wheelbase 1800 --speed 3000 --every 10"
     expect thousandths_from(command) == thousandths_from("{command} {defaults}")
+  })
+}
+
+test "a run's sound has 48 samples a millisecond, and is the same whatever --every is"
+    with scenarios {
+  with_tool(() => {
+    write_bump()
+    expect run_command("{over_bump} --sound a.wav") == run_command(over_bump)
+    expect saved("a.wav").size == 44 + 2 * 48 * 100 and saved("a.wav").le32(24) == 48_000
+    expect saved("a.wav")[44..].any(byte => byte != 0)
+
+    expect run_command("{over_bump} --sound b.wav --every {each(1, 33, 1000)}").exit_code == 0
+    expect saved("b.wav") == saved("a.wav")
+  })
+}
+
+test "level ground is silent, and a default run on cobbles is clearly heard" with scenarios {
+  with_tool(() => {
+    write_lettered_picture(2400, 1, "0")
+    expect run_command("cart height.ppm 1200,0 1200,64 --sound level.wav").exit_code == 0
+    expect saved("level.wav")[44..] == List.filled(2 * 48 * 22, u8(0))
+
+    expect run_command("lay out {small}") == CommandResult {}
+    expect run_command("cart out/height.ppm 600,0 600,1200 --sound cart.wav").exit_code == 0
+    samples = saved("cart.wav")[44..].chunks(2).map(pair => 256 * Int(i8.wrap(pair[1])) + pair[0])
+
+    // That's from 30 to 15 dB below the loudest that a file can hold.
+    expect 1000 < (samples.sum(sample => sample * sample) / samples.size).isqrt() < 6000
+  })
+}
+
+test "however runs that save one sound overlap or fail, it's one of theirs or the old one"
+    with scenarios {
+  with_tool(() => {
+    write_bump()
+    runs = [1, 2, 3].map(i => "cart height.ppm 150,0 150,{200 * i} --speed 100000 --radius 0")
+    for i, run in runs { expect run_command("{run} --sound {i}.wav").exit_code == 0 }
+
+    write_file("cart.wav", saved("2.wav"))
+    results = simulate(() => tasks.map_index(2, i => run_command("{runs[i]} --sound cart.wav")))
+    is_new = [0, 1].any(i => saved("cart.wav") == saved("{i}.wav"))
+    expect is_new or saved("cart.wav") == saved("2.wav")
+    if results.any(result => result.exit_code == 0) { expect is_new }
   })
 }

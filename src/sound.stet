@@ -2,8 +2,9 @@
 import math { tau }
 import random
 import ./cart { Pose, Run }
+import ./wav
 
-pub const samples_per_ms = 48
+const samples_per_ms = 48
 
 // One of the tones of something that's struck. Its height is in the samples' units.
 data Tone { hertz: F64, decay_ms: F64, height: F64 }
@@ -36,7 +37,13 @@ fn ring(ms: Int, tones: [Tone]) -> List<F32> {
   })
 }
 
-pub fn record(run: Run) -> List<i16> {
+pub fn to_wav(run: Run) -> List<u8> {
+  claim result.size == 44 + 2 * 48 * run.end()
+
+  wav.mono(record(run), 1000 * samples_per_ms)
+}
+
+fn record(run: Run) -> List<i16> {
   claim result.size == 48 * run.end()
   claim every sample in result { -32_000 <= sample <= 32_000 }
 
