@@ -18,8 +18,21 @@ pub fn carry(bed: [Int]) -> List<Cargo> {
   claim every ms, cargo in result { cargo.height >= bed[ms] and cargo.knock >= 0 }
   claim every ms in 1..bed.size { result[ms].speed >= result[ms - 1].speed - 10 }
 
+  // Nor is it ever seen to be snatched down: each millisecond's rise is at most 10 less than the
+  // last.
+  claim every ms in 2..bed.size {
+    result[ms].height - result[ms - 1].height >= result[ms - 1].height - result[ms - 2].height - 10
+  }
+
   var states: List<Cargo> = [Cargo { height: bed[0] }]
-  for ms in 1..bed.size { states.push(states[ms - 1].next(bed[ms - 1], bed[ms])) }
+  for ms in 1..bed.size {
+    invariant if ms >= 2 {
+      states[ms - 1].speed >= states[ms - 1].height - states[ms - 2].height
+    }
+
+    states.push(states[ms - 1].next(bed[ms - 1], bed[ms]))
+  }
+
   states
 }
 

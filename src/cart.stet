@@ -37,6 +37,15 @@ pub data Pose { front_left: u16, front_right: u16, rear_left: u16, rear_right: u
 
 pub fn Pose.wheels(self) -> [Int; 4] { [@front_left, @front_right, @rear_left, @rear_right] }
 
+spec fn Pose.at(self, corner: Corner) -> Int {
+  match corner {
+    :front_left => @front_left
+    :front_right => @front_right
+    :rear_left => @rear_left
+    :rear_right => @rear_right
+  }
+}
+
 pub fn Pose.bed(self) -> Int { (@wheels().sum() + 2) / 4 }
 
 pub fn Cart.roll(self, pose: Pose) -> F64 {
@@ -60,6 +69,30 @@ pub fn Run.end(self) -> Int { @poses.size - 1 }
 pub fn Run.hop(self, ms: Int) -> Int { @cargo[ms].height - @poses[ms].bed() }
 
 pub fn Cart.drive(self, picture: [u8], way: Trip) -> Run {
+  claim if succeeds { result.end() == way.ms }
+
+  // Each wheel follows its own ride over the picture.
+  claim if succeeds {
+    heights = ppm.read_deep_gray(picture)
+    every corner: Corner {
+      lines = @ride_of(corner, heights.grid, ride.scale_of(heights, @tile), way)
+      every ms, pose in result.poses { pose.at(corner) == height_at(lines, ms, way.ms) }
+    }
+  }
+
+  claim if succeeds {
+    result.cargo == cargo.carry(result.poses.map(pose => pose.bed()))
+  }
+
+  // The cargo is never below the bed, and nothing but gravity slows it.
+  claim if succeeds {
+    every ms, pose in result.poses { result.cargo[ms].height >= pose.bed() }
+  }
+
+  claim if succeeds {
+    every ms in 1..result.cargo.size { result.cargo[ms].speed >= result.cargo[ms - 1].speed - 10 }
+  }
+
   found = ppm.read_deep_gray(picture)
   tile_mm = ride.scale_of(found, @tile)
   [front_left, front_right, rear_left, rear_right] = arrays.map(
@@ -75,6 +108,18 @@ pub fn Cart.drive(self, picture: [u8], way: Trip) -> Run {
   })
 
   Run { poses, cargo: cargo.carry(poses.map(pose => pose.bed())) }
+}
+
+pub proof fn interval_leaves_motion_alone(
+  options: Cart,
+  interval: Interval,
+  picture: [u8],
+  way: Trip,
+) {
+  claim if options.drive(picture, way) returns run
+      and Cart { ..options, interval }.drive(picture, way) returns other {
+    other == run
+  }
 }
 
 // The heights that `ride` gives for one of the wheels.

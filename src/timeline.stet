@@ -18,6 +18,11 @@ fn lines_of(states: [Cargo], interval: Interval) -> List<Line> {
 
   var lines = List<Line>(), knock = 0
   for ms, state in states {
+    invariant every earlier in 0..ms {
+      (ms < states.size and states[earlier].knock <= knock)
+        or any line in lines { earlier <= line.ms and states[earlier].knock <= line.knock }
+    }
+
     knock = max(knock, state.knock)
     if ms % interval == 0 or ms == states.size - 1 {
       lines.push(Line { ms, knock })

@@ -34,8 +34,16 @@ pub fn Trip.new(from: Waypoint, to: Waypoint, speed: Speed) -> Trip {
 
   // The distance is rounded up. The speed is also in micrometers a millisecond.
   micrometers = (1_000_000 * distance_squared(from, to) - 1).isqrt() + 1
-  ms = Milliseconds.of(micrometers.ceil_div(speed)) else fail Refusal.too_long
-  Trip { from, to, ms }
+  ms = micrometers.ceil_div(speed)
+  proof squares_keep_order(speed * (ms - 1), micrometers - 1)
+  proof squares_keep_order(micrometers, speed * ms)
+  proof squares_keep_order(speed * 600_000, micrometers - 1)
+  proof squares_keep_order(micrometers, speed * 600_000)
+  Trip { from, to, ms: Milliseconds.of(ms) else fail Refusal.too_long }
+}
+
+proof fn squares_keep_order(low: Int, high: Int) {
+  claim if 0 <= low <= high { low * low <= high * high }
 }
 
 // Whether `ms` milliseconds are enough to get from one point to the other.

@@ -49,11 +49,10 @@ pub spec fn Bump.is_on(self, heights: Grid<u16>) -> Bool {
     and @ground == heights.cells[@row * heights.side + @column]
 }
 
-// Whether the crest is the height of a pixel of the bump's row or column, at most half a tire away.
-pub spec fn Bump.has_crest_within(self, tire: Tire, heights: Grid<u16>, tile_mm: Side) -> Bool {
-  any away in -heights.side..heights.side {
-    2 * away.abs() * tile_mm <= tire * heights.side
-      and (@crest == heights.at(@column + away, @row) or @crest == heights.at(@column, @row + away))
+// Whether the crest is the height of a pixel of the bump's row or column, at most `spread` away.
+pub spec fn Bump.has_crest_within(self, spread: Int, heights: Grid<u16>) -> Bool {
+  any away in -spread..=spread {
+    @crest == heights.at(@column + away, @row) or @crest == heights.at(@column, @row + away)
   }
 }
 
@@ -70,7 +69,9 @@ pub fn trace(heights: Grid<u16>, tile_mm: Side, path: [Waypoint], tire: Tire = 0
 
   claim result.size > 0
   claim every bump in result { bump.is_on(heights) }
-  claim every bump in result { bump.has_crest_within(tire, heights, tile_mm) }
+  claim every bump in result {
+    bump.has_crest_within(spread_of(tire, heights.side, tile_mm), heights)
+  }
 
   // The wheel starts at the first waypoint, passes through them all, and ends at the last.
   claim result[0].is_at(path[0], heights.side, tile_mm)
@@ -83,7 +84,10 @@ pub fn trace(heights: Grid<u16>, tile_mm: Side, path: [Waypoint], tire: Tire = 0
   pixels = path.map(point => point.pixel(heights.side, tile_mm))
   spread = spread_of(tire, heights.side, tile_mm)
   var bumps: List<Bump> = [bump_at(heights, pixels[0].0, pixels[0].1, 0)], so_far = 0.0
+  prove bumps[0].crest == heights.at(bumps[0].column + 0, bumps[0].row)
+  prove bumps[0].has_crest_within(spread, heights)
   for next in 1..pixels.size {
+    invariant every bump in bumps { bump.has_crest_within(spread, heights) }
     invariant bumps.size > 0 and bumps[bumps.size - 1].is_at(path[next - 1], heights.side, tile_mm)
     invariant every i in 0..next {
       any bump in bumps { bump.is_at(path[i], heights.side, tile_mm) }
@@ -130,7 +134,9 @@ pub fn feel(
 
   claim identical(result.felt[result.start..result.end], trace(heights, tile_mm, path, tire)[..])
   claim every bump in result.felt { bump.is_on(heights) }
-  claim every bump in result.felt { bump.has_crest_within(tire, heights, tile_mm) }
+  claim every bump in result.felt {
+    bump.has_crest_within(spread_of(tire, heights.side, tile_mm), heights)
+  }
 
   var felt = trace(heights, tile_mm, path, tire)
   ridden = felt.size
@@ -193,6 +199,16 @@ fn Leg.new(from: Pixel, to: Pixel, side: Pixels, tile_mm: Side) -> Leg {
 
 // The leg begins `so_far` millimeters along the path. Before step 0 and after its last, it repeats.
 fn Leg.bump(self, heights: Grid<u16>, step: Int, so_far: F64, spread: Size) -> Bump {
+  require @steps > 0
+
+  claim result.is_on(heights)
+  claim result.column == (@from.0 + part_of(@across, step, @steps)).floor_mod(heights.side)
+  claim result.row == (@from.1 + part_of(@down, step, @steps)).floor_mod(heights.side)
+
+  // The crest is ground that's near, and none under the tire is higher.
+  claim result.has_crest_within(spread, heights)
+  claim every away in -spread..=spread { result.crest >= @beside(heights, result, away) }
+
   middle = bump_at(
     heights,
     @from.0 + part_of(@across, step, @steps),
@@ -202,11 +218,29 @@ fn Leg.bump(self, heights: Grid<u16>, step: Int, so_far: F64, spread: Size) -> B
 
   // A tire that's wider than the tile only meets the same pixels again.
   var crest = middle.ground
+  prove crest == @beside(heights, middle, 0)
   for away in 1..min(spread, heights.side / 2) + 1 {
+    invariant any near in 1 - away..away { crest == @beside(heights, middle, near) }
+    invariant every near in 1 - away..away { crest >= @beside(heights, middle, near) }
+
     crest = max(crest, max(@beside(heights, middle, -away), @beside(heights, middle, away)))
   }
 
+  prove every away in -spread..=spread { crest >= @beside(heights, middle, away) } by {
+    wrapping_keeps_the_pixel(middle.row, away, heights.side)
+    wrapping_keeps_the_pixel(middle.column, away, heights.side)
+    prove crest >= @beside(heights, middle, wrapped(away, heights.side))
+  }
+
   Bump { ..middle, crest }
+}
+
+// The shortest way to the same pixel, on any tile.
+spec fn wrapped(away: Int, side: Pixels) -> Int { (away + side / 2).floor_mod(side) - side / 2 }
+
+proof fn wrapping_keeps_the_pixel(from: Int, away: Int, side: Pixels) {
+  claim (from + wrapped(away, side)).floor_mod(side) == (from + away).floor_mod(side)
+  claim wrapped(away, side).abs() <= min(away.abs(), side / 2)
 }
 
 // The ground `away` pixels across the tire from a bump.
@@ -222,6 +256,7 @@ fn Leg.beside(self, heights: Grid<u16>, bump: Bump, away: Int) -> u16 {
 fn part_of(whole: Int, step: Int, steps: Int) -> Int {
   require steps > 0
 
+  claim if step == 0 { result == 0 }
   claim if step == steps { result == whole }
 
   (2 * whole * step + steps).floor_div(2 * steps)
