@@ -78,7 +78,12 @@ Proved:
 - The color, height, roughness, shine and puddle pictures that `lay` saves are of one street, and each holds its own map of it, pixel for pixel. That the maps are worked out at the same spots is only tested, as are the files' names, what their headers say, that none is left out, and the preview.
 - No picture is saved until all six old ones have been removed, and none is removed or saved until a lock has been taken. That the lock keeps two runs in one folder from mixing their streets is only tested.
 - Each bump's ground height is the number in the picture's bytes at the bump's pixel. A path starts on its first waypoint's pixel, visits each of the others, and ends on the last. `--tile` sets the scale whatever the header says. Reading the header, the pixels between waypoints and their order, the distances and printing the numbers are only tested.
-- The wheel is never below the ground under its axle, or above the highest ground of its path, carried on past both ends. That ground is the picture's too. Which pixels lie past the ends, and how many the wheel reaches, are only tested.
+- The wheel is never below the ground under its axle, or above the highest ground within half a tire of its path, carried on past both ends. That ground is the picture's too. Which pixels lie past the ends, how many the wheel reaches, and which way its tire lies are only tested.
+- A cart's run lasts its distance ÷ speed, rounded up exactly. Equal points and runs over 600000 ms are refused, and no other run is refused for its length.
+- Each of a cart's wheels follows the ride of its own path, and starts and ends on that ride's first and last heights. The wheels' offsets, that the rides are those that `ride` prints, the heights in between, the bed, roll and pitch, and printing the numbers are only tested.
+- The cargo is never below the bed, and never loses more than 10 mm/s of upward speed in a millisecond.
+- `--every` doesn't change the motion. For each knock, a line at or after its time has one at least as hard, and no line has a knock that didn't happen. Which times get a line is only tested.
+- `cart` saves no sound until its run has been worked out, and then it's that run's. It has 48 samples for each millisecond, and none is beyond ±32000. Putting them in a WAV is only tested.
 
 Checked on every run, which stops before saving anything if the check fails:
 - The joint is no wider than the smallest stone, and the count of stones is at most 2000000. It's proved that options which pass these checks are within both limits. That all within the limits pass, and that a refusal leaves the files alone, are only tested.
@@ -90,6 +95,8 @@ Only tested:
 - Odd mixes of stones can be laid without stopping the program, and joints are at least as wide as asked. Stones of any one size show on over a tenth of the street, even with the widest joint.
 - The patterns, the tracks, the moss and the wheel's exact height.
 - A straight ride has the same wheel heights as that stretch of a longer ride that repeats it, so one over whole tiles ends as high as it began.
+- Over whole tiles, a cart's wheels, bed, roll and pitch end as they began.
+- Level ground is silent, a default run is clearly audible, faster wheels and harder knocks are louder, and the loudest peaks aren't cut flat. The sound wraps from its end to its start, and is the same whatever `--every` is.
 - A seed repeats its street, on one core or many. The compiler also checks that making a street uses no clock, file or outside source of randomness.
 
 The scripts in test/ run the built program, and slow/largest.sh does so at the largest size.
