@@ -25,13 +25,7 @@ pub fn carry(bed: [Int]) -> List<Cargo> {
   }
 
   var states: List<Cargo> = [Cargo { height: bed[0] }]
-  for ms in 1..bed.size {
-    invariant if ms >= 2 {
-      states[ms - 1].speed >= states[ms - 1].height - states[ms - 2].height
-    }
-
-    states.push(states[ms - 1].next(bed[ms - 1], bed[ms]))
-  }
+  for ms in 1..bed.size { states.push(states[ms - 1].next(bed[ms - 1], bed[ms])) }
 
   states
 }

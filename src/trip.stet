@@ -37,8 +37,6 @@ pub fn Trip.new(from: Waypoint, to: Waypoint, speed: Speed) -> Trip {
   ms = micrometers.ceil_div(speed)
   proof squares_keep_order(speed * (ms - 1), micrometers - 1)
   proof squares_keep_order(micrometers, speed * ms)
-  proof squares_keep_order(speed * 600_000, micrometers - 1)
-  proof squares_keep_order(micrometers, speed * 600_000)
   Trip { from, to, ms: Milliseconds.of(ms) else fail Refusal.too_long }
 }
 
