@@ -25,6 +25,11 @@ done
 "$PROGRAM" ride street/height.ppm 1240,0 1240,2400 > lap.csv
 test "$(sed -n 2p lap.csv | cut -d, -f2-)" = "$(tail -n 1 lap.csv | cut -d, -f2-)"
 
+# A cart's front left wheel takes that ride, here on the widest tire.
+"$PROGRAM" ride street/height.ppm 1240,0 1240,2400 --tire 1000 > wide.csv
+"$PROGRAM" cart street/height.ppm 640,-900 640,1500 --tire 1000 --sound cart.wav > cart.csv
+test "$(tail -n 1 cart.csv | cut -d, -f2)" = "$(tail -n 1 wide.csv | cut -d, -f5)"
+
 # The longest straight path, over a tile with thousands of stones.
 "$PROGRAM" lay square --tile 12000 --pixels 512
 "$PROGRAM" ride square/height.ppm -1000000,-1000000 1000000,1000000 > long.csv
