@@ -1,5 +1,4 @@
 // A four-wheeled cart's motion, millisecond by millisecond.
-import arrays
 import cli
 import ./cargo { Cargo }
 import ./grid { Grid }
@@ -95,16 +94,12 @@ pub fn Cart.drive(self, picture: [u8], way: Trip) -> Run {
 
   found = ppm.read_deep_gray(picture)
   tile_mm = ride.scale_of(found, @tile)
-  [front_left, front_right, rear_left, rear_right] = arrays.map(
-    [Corner.front_left, :front_right, :rear_left, :rear_right],
-    corner => spread_over(@ride_of(corner, found.grid, tile_mm, way), way.ms),
-  )
-
+  wheels = Corner.all.map(corner => spread_over(@ride_of(corner, found.grid, tile_mm, way), way.ms))
   poses = List.filled_by(way.ms + 1, ms => Pose {
-    front_left: front_left[ms],
-    front_right: front_right[ms],
-    rear_left: rear_left[ms],
-    rear_right: rear_right[ms],
+    front_left: wheels[0][ms],
+    front_right: wheels[1][ms],
+    rear_left: wheels[2][ms],
+    rear_right: wheels[3][ms],
   })
 
   Run { poses, cargo: cargo.carry(poses.map(pose => pose.bed())) }
