@@ -1,7 +1,7 @@
 # Notes
 
 ## Open questions
-- **May `--sound` name the height picture itself?** The ticket doesn't say. It's refused as a wrong command line, since the picture would be lost.
+None.
 
 ## Rules that must always hold
 1. Stones never overlap, even across the tile's edge.
@@ -18,6 +18,8 @@
 12. The cargo is never below the bed, and never loses more than 10 mm/s of upward speed in a millisecond.
 13. `--every` never changes the motion or the sound, or hides the hardest knock.
 14. All runs share one scale of loudness, on which level ground is silent and nothing clips. The same run gives the same sound, byte for byte.
+15. No water is deeper than `--puddle-depth`.
+16. `--puddle-depth` never adds water to a pixel, and never changes the height picture.
 
 ## Other rules
 - Stone sizes are those before fitting and chipping, which change them a little. If no mix of the chosen sizes closes a course, its stones are all stretched or squeezed alike.
@@ -31,9 +33,11 @@
 - Moss is part of the ground: it's in the height picture, it holds back water, and a wheel rides on it. Its cushion is at most a twentieth of the smallest stone's size thick, so that it doesn't bury the stones.
 - The street has no gutter, and water runs only downhill. It "can't drain" where it could reach no lower place without first climbing.
 - Water flows to any of the eight pixels around it. After the rain, each puddle dries by 1.2 mm, so shallower ones vanish. Water above 65.535 mm runs off.
+- `--puddle-depth` applies after the drying, and leaves each pixel the most water that rules 3, 4, 15 and 16 allow. So a puddle that's too deep sinks as a whole, and a hollow that's cut off as it sinks stays full to its rim, unless that's too deep as well. It doesn't dry again.
 - A waypoint stands for the pixel that it's in, and distances are measured between those pixels' middles. The wheel feels only the pixels under its tire along its path, carried on past both ends. It feels one that's exactly a radius away.
 - A tire feels the highest pixel at most half its width away along the step's row, or along its column if the leg crosses more columns than rows. A corner belongs to the leg that arrives there, and the start to the first leg that leaves its pixel. A path that never leaves its pixel ignores the tire.
 - A cart's heights are rounded to 0.001 mm before further use, and its wheels' offsets to millimeters before they're added to the points. Halves round away from zero.
 - `lay` replaces its own six pictures in the folder and nothing else. If it fails while saving, some are missing, but those that remain are of one street. Runs that save in one folder at once take turns, and the last one's street stays.
 - `cart` saves its sound whole or not at all, before it prints anything, and makes no folder for it. A clack starts at its knock's time, so one at the run's end is heard at the start.
+- A `--sound` that names the height picture is a wrong command line.
 - The exit code is 2 for a wrong command line, and 1 for a file that can't be read, understood or saved.
