@@ -4,7 +4,7 @@ import ./basins { Basin, Basins, Floor, Saddle }
 import ./grid { Grid }
 
 // Water above the height picture's white runs off over the curb.
-const curb = 65_535
+pub const curb = 65_535
 
 // The depth of water on each pixel, after `rainfall` has fallen on each, and every pool's surface
 // has then sunk by `drying`. All are in micrometers.

@@ -1,7 +1,8 @@
-// Ground with puddles on it. The only way to make one checks that its water is at rest, and the
-// rules about puddles are proved from that.
+// Ground with puddles on it. Each way to make one checks that its water is at rest, and the rules
+// about puddles are proved from that.
 import ./grid { Grid, index_of }
 import ./rain
+import ./shallows
 
 // Both are in micrometers.
 pub type Terrain { pub readonly heights: Grid<u16>, pub readonly depths: Grid<u16> }
@@ -13,6 +14,14 @@ pub fn Terrain.after_rain(take heights: Grid<u16>, rainfall: Size, drying: u16 =
   depths = rain.fall(heights, rainfall, drying)
   if not is_at_rest(heights, depths) { panic("the rain has come to rest") }
   Terrain { heights, depths }
+}
+
+// Takes away as little water as will leave none deeper than `limit`.
+pub fn Terrain.no_deeper_than(take self, limit: u16) -> Terrain {
+  Terrain { heights, depths } = take self
+  left = shallows.lower(heights, depths, limit)
+  if not is_at_rest(heights, left) { panic("the water that's left is at rest") }
+  Terrain { heights, depths: left }
 }
 
 // No wet pixel has a lower surface beside it, whether that's of water or of ground.
