@@ -7,6 +7,7 @@ Build it with `stet release -o out/cobbles`. All lengths are in millimeters.
     out/cobbles lay out/street
     out/cobbles lay out/square --pattern fans --track-depth 0 --rain 0.4 --moss 70
     out/cobbles lay out/lane --tile 1800 --length 90-150 --width 80-100 --joint 12 --track 300 --track 1400 --seed 7
+    out/cobbles lay out/wet --rain 5 --puddle-depth 4
     out/cobbles ride out/street/height.ppm 600,0 600,4800 1500,7000 --radius 250 > out/bumps.csv
     out/cobbles cart out/street/height.ppm 1200,0 1200,4800 --sound out/cart.wav > out/cart.csv
 
@@ -21,6 +22,8 @@ Build it with `stet release -o out/cobbles`. All lengths are in millimeters.
 | roughness.ppm | Black for a mirror, white for matte |
 | shine.ppm | The negative of roughness |
 | preview.ppm | The street in sunlight |
+
+`--puddle-depth` is the deepest that water may be, as a whole number from 0 to 65. By default there's no limit. With heavy rain, it gives a street that's wet all over, with stones that still show in its tracks. It applies last, once the rain has come to rest and the puddles have dried by 1.2 mm. A puddle that's too deep sinks just far enough, and stays level, so it may shrink or break into smaller ones. The water that's taken is gone. All the pictures show what's left, so 0 gives the same as `--rain 0`.
 
 `lay` refuses these as wrong command lines, before it makes a folder or changes a file:
 - A joint that's wider than the smallest stone. That's the lesser of the low ends of `--length` and `--width`, whether given or the pattern's defaults.

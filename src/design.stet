@@ -28,6 +28,7 @@ pub type TrackWidth = Int where 1 <= it <= 100_000, "must be from 1 to 100000"
 pub type TrackDepth = Int where 0 <= it <= 30, "must be from 0 to 30"
 
 pub type Rain = F64 where 0 <= it <= 1000, "must be from 0 to 1000"
+pub type PuddleDepth = Int where 0 <= it <= 65, "must be from 0 to 65"
 pub type Percent = Int where 0 <= it <= 100, "must be from 0 to 100"
 
 // Each pattern has its usual stones: oblong setts for rows, and cubes for fans.
@@ -47,6 +48,7 @@ pub data Design {
   track_width: TrackWidth = 520,  // how wide each track is
   track_depth: TrackDepth = 12,  // how far the tracks have sunk, or 0 for a new street
   rain: Rain = 1,  // rainfall, which gathers in the low places
+  puddle_depth: PuddleDepth? = none,  // the deepest that water may be (no limit by default)
   moss: Percent = 45,  // about how much of the joints is mossy, away from the tracks
   seed: Int = 1,  // another number gives another street
 }
@@ -84,6 +86,7 @@ pub Design is cli.Cli {
   track_width as "--track-width MM",
   track_depth as "--track-depth MM",
   rain as "--rain MM",
+  puddle_depth as "--puddle-depth MM",
   moss as "--moss PERCENT"
 }
 

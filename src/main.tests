@@ -181,7 +181,8 @@ test "a seed repeats its street, and another seed doesn't" with scenarios {
 test "in the saved pictures, no water has a lower place beside it" with scenarios {
   with_tool(() => {
     options = "--pattern {each("rows", "fans")} --rain {each("0.5", "3", "1000")}"
-    expect run_command("lay out {small} {options}") == CommandResult {}
+    limit = each("", " --puddle-depth 4")
+    expect run_command("lay out {small} {options}{limit}") == CommandResult {}
     (heights, depths) = (samples("out/height.ppm", 65_535), samples("out/puddle.ppm", 65_535))
     expect depths.any(byte => byte > 0)
     for y in 0..48 {
@@ -277,6 +278,79 @@ test "a street of more than 2000000 stones is refused before any is laid" with s
     // `note` is a file, so if this were allowed, it would stop short of using up the memory.
     expect_refusal("lay note --tile 100000 --length 10 --width 10", 2, rule)
     expect_not_laid("--pixels 64 --tile 14143 --length 10 --width 10 --joint 0", rule)
+  })
+}
+
+test "--puddle-depth applies after the drying, and water may be just that deep" with scenarios {
+  with_tool(() => {
+    (mm, depth) = each((3, "3.000"), (9, "8.800"))
+    expect run_command("lay street --pixels 1 --rain 10 --puddle-depth {mm}") == CommandResult {}
+    expect run_command("ride street/puddle.ppm 0,0 0,1 --tile 2400 --radius 0") == CommandResult {
+      stdout: "distance_mm,column,row,ground_mm,wheel_mm\n0.000,0,0,{depth},{depth}\n",
+    }
+  })
+}
+
+test "--puddle-depth 0 leaves nothing of a flood" with scenarios {
+  with_tool(() => {
+    expect run_command("lay street --pixels 4 --rain 1000 --puddle-depth 0") == CommandResult {}
+    stdout = """
+      distance_mm,column,row,ground_mm,wheel_mm
+      0.000,1,0,0.000,0.000
+      600.000,1,1,0.000,0.000
+      1200.000,1,2,0.000,0.000
+      1800.000,1,3,0.000,0.000
+
+      """
+    expect run_command("ride street/puddle.ppm 600,0 600,1800 --tile 2400 --radius 0")
+      == CommandResult { stdout }
+  })
+}
+
+fn expect_same_pictures(options: Str, others: Str) {
+  expect run_command("lay a {small} {options}") == CommandResult {}
+  expect run_command("lay b {small} {others}") == CommandResult {}
+  for picture in Picture.all {
+    expect saved("a/{picture.name}.ppm") == saved("b/{picture.name}.ppm")
+  }
+}
+
+test "a puddle depth of 0 is like no rain, and one that no water is over changes nothing"
+    with scenarios {
+  with_tool(() => {
+    expect_same_pictures("--rain 5 --puddle-depth 0", "--rain 0")
+    expect_same_pictures("--rain 5 --puddle-depth 65", "--rain 5")
+  })
+}
+
+test "in the saved pictures, a puddle depth is kept, adds no water and changes no height"
+    with scenarios {
+  with_tool(() => {
+    options = "{small} --pattern {each("rows", "fans")} --rain {each(1, 1000)}"
+    expect run_command("lay deep {options}") == CommandResult {}
+    expect run_command("lay shallow {options} --puddle-depth 4") == CommandResult {}
+    expect saved("shallow/height.ppm") == saved("deep/height.ppm")
+    (deep, shallow) = (samples("deep/puddle.ppm", 65_535), samples("shallow/puddle.ppm", 65_535))
+    var deepest = 0
+    for y in 0..48 {
+      for x in 0..48 {
+        expect level_at(shallow, x, y) <= level_at(deep, x, y)
+        deepest = max(deepest, level_at(shallow, x, y))
+      }
+    }
+
+    expect deepest == 4000
+  })
+}
+
+test "--puddle-depth is in the help, and is a whole number from 0 to 65" with scenarios {
+  with_tool(() => {
+    expect run_command("lay --help").stdout.contains("--puddle-depth MM")
+    for wrong in ["66", "2.5", "-1", "deep", "99999999999999999999"] {
+      expect_not_laid("--pixels 4 --puddle-depth {wrong}", "--puddle-depth")
+    }
+
+    expect_not_laid("--pixels 4 --puddle-depth", "--puddle-depth")
   })
 }
 

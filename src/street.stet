@@ -21,7 +21,9 @@ pub fn build(design: Design) -> Street uses nothing {
   tile = design.frame()
   var (heights, texels) = dry_street(design)
   rainfall = (design.rain * 1000).round().to_int() else panic("the rain is finite")
-  terrain = Terrain.after_rain(Grid { side: tile.pixels, cells: heights }, Size(rainfall), drying)
+  var terrain =
+    Terrain.after_rain(Grid { side: tile.pixels, cells: heights }, Size(rainfall), drying)
+  if design.puddle_depth is some(mm) { terrain = terrain.no_deeper_than(u16(mm * 1000)) }
   wetting.soak(edit texels, terrain.depths, tile)
   Street { tile, terrain, texels: Grid { side: tile.pixels, cells: texels } }
 }

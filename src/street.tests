@@ -174,6 +174,19 @@ test "rain gathers in the track, shines just where it lies, and leaves the groun
   expect wet_pixels[0] > 2 * wet_pixels[1]
 }
 
+test "with a puddle depth, the paint and its damp rims are those of the water that's left" {
+  mm = each(1, 4)
+  (dry, wet) = (build(close_up), build(Design { ..close_up, rain: 5 }))
+  shallow = build(Design { ..close_up, rain: 5, puddle_depth: mm })
+  expect shallow.terrain.heights == dry.terrain.heights
+  expect shallow.terrain.depths == wet.terrain.no_deeper_than(u16(mm * 1000)).depths
+  expect shallow.terrain.depths != wet.terrain.depths
+
+  var texels = copy dry.texels.cells
+  wetting.soak(edit texels, shallow.terrain.depths, dry.tile)
+  expect shallow.texels.cells == texels
+}
+
 test "moss fills joints and never lowers the ground, and keeps off the crowns and the track" {
   bare = build(close_up)
   var greens = List<Int>()
