@@ -81,6 +81,7 @@ Proved:
 - The lengths that a course is divided into add up to it exactly, and are within the chosen sizes whenever that is possible. Making stones of those lengths is only tested.
 - Every height fits the height picture, for all allowed options and seeds.
 - The color, height, roughness, shine and puddle pictures that `lay` saves are of one street, and each holds its own map of it, pixel for pixel. That the maps are worked out at the same spots is only tested, as are the files' names, what their headers say, that none is left out, and the preview.
+- No depth in the puddle picture is over `--puddle-depth`. Applying that limit adds no water to any pixel, and changes no height. It takes no more than it must: no water that's at rest, within the limit and nowhere deeper than before could be deeper on any pixel. That the option has no other effect on the ground or the rain, and that the other pictures show the water that's left, are only tested.
 - No picture is saved until all six old ones have been removed, and none is removed or saved until a lock has been taken. That the lock keeps two runs in one folder from mixing their streets is only tested.
 - Each bump's ground height is the number in the picture's bytes at the bump's pixel. A path starts on its first waypoint's pixel, visits each of the others, and ends on the last. `--tile` sets the scale whatever the header says. Reading the header, the pixels between waypoints and their order, the distances and printing the numbers are only tested.
 - The wheel is never below the ground under its axle, or above the highest ground within half a tire of its path, carried on past both ends. That ground is the picture's too. Which pixels lie past the ends, how many the wheel reaches, and which way its tire lies are only tested.
@@ -92,7 +93,7 @@ Proved:
 
 Checked on every run, which stops before saving anything if the check fails:
 - The joint is no wider than the smallest stone, and the count of stones is at most 2000000. It's proved that options which pass these checks are within both limits. That all within the limits pass, and that a refusal leaves the files alone, are only tested.
-- No wet pixel has a lower surface beside it. From that it's proved that every puddle is level, and that water could reach no lower surface without first climbing to the height of its own surface.
+- No wet pixel has a lower surface beside it, before or after `--puddle-depth` is applied. From that it's proved that every puddle is level, and that water could reach no lower surface without first climbing to the height of its own surface.
 
 Only tested:
 - No picture has a seam. Over an edge, the dry ground runs on to within 0.01 mm, and its color and roughness to within a fraction of a level. Rain, damp rims and the preview's light come out the same when the tile's edges are moved, though rain that has two equally low ways down may take the other one.

@@ -18,6 +18,10 @@ pub data Street { tile: Tile, terrain: Terrain, texels: Grid<Texel> }
 
 // It can't ask the clock or the machine for anything, so a design always gives the same street.
 pub fn build(design: Design) -> Street uses nothing {
+  claim if design.puddle_depth is some(mm) {
+    every depth in result.terrain.depths.cells { depth <= mm * 1000 }
+  }
+
   tile = design.frame()
   var (heights, texels) = dry_street(design)
   rainfall = (design.rain * 1000).round().to_int() else panic("the rain is finite")

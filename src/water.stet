@@ -1,8 +1,9 @@
 // Ground with puddles on it. Each way to make one checks that its water is at rest, and the rules
 // about puddles are proved from that.
-import ./grid { Grid, index_of }
-import ./rain
-import ./shallows
+part shallows, proofs/shallows
+
+import ./grid { Grid, index_of, neighbors }
+import ./rain { curb }
 
 // Both are in micrometers.
 pub type Terrain { pub readonly heights: Grid<u16>, pub readonly depths: Grid<u16> }
@@ -18,10 +19,36 @@ pub fn Terrain.after_rain(take heights: Grid<u16>, rainfall: Size, drying: u16 =
 
 // Takes away as little water as will leave none deeper than `limit`.
 pub fn Terrain.no_deeper_than(take self, limit: u16) -> Terrain {
+  claim result.heights == old @heights
+  claim fits(result.depths, old @depths, limit)
+  claim keeps_the_most(result.depths, old @depths, limit, old @heights)
+
   Terrain { heights, depths } = take self
-  left = shallows.lower(heights, depths, limit)
+  left = lower(heights, depths, limit)
   if not is_at_rest(heights, left) { panic("the water that's left is at rest") }
   Terrain { heights, depths: left }
+}
+
+// No pixel has more water in `depths` than in `most`.
+pub spec fn is_within(depths: Grid<u16>, most: Grid<u16>) -> Bool {
+  depths.side == most.side and every i, depth in depths.cells { depth <= most.cells[i] }
+}
+
+// No water has been added, and none is over the limit.
+pub spec fn fits(depths: Grid<u16>, before: Grid<u16>, limit: u16) -> Bool {
+  is_within(depths, before) and every depth in depths.cells { depth <= limit }
+}
+
+// No water that fits and is at rest could be deeper than `depths` on any pixel.
+pub spec fn keeps_the_most(
+  depths: Grid<u16>,
+  before: Grid<u16>,
+  limit: u16,
+  heights: Grid<u16>,
+) -> Bool {
+  every rival: Grid<u16> {
+    if fits(rival, before, limit) and is_at_rest(heights, rival) { is_within(rival, depths) }
+  }
 }
 
 // No wet pixel has a lower surface beside it, whether that's of water or of ground.
