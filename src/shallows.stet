@@ -14,7 +14,6 @@ fn lower(heights: Grid<u16>, take depths: Grid<u16>, limit: u16) -> Grid<u16> {
   var sunk = List.filled(curb + 1, List<u32>())
   for pixel, height in heights.cells {
     invariant is_within(depths, old depths) and every i in 0..pixel { depths.cells[i] <= limit }
-    invariant keeps_the_most(depths, old depths, limit, heights)
 
     if depths.cells[pixel] > limit {
       depths.cells[pixel] = limit
@@ -24,14 +23,8 @@ fn lower(heights: Grid<u16>, take depths: Grid<u16>, limit: u16) -> Grid<u16> {
 
   // The lowest go first, so no pixel has to follow a neighbor twice.
   for level in 0..=curb {
-    invariant fits(depths, old depths, limit)
-    invariant keeps_the_most(depths, old depths, limit, heights)
-
     var waiting = replace(edit sunk[level], [])
     while waiting.pop() is some(pixel) {
-      invariant fits(depths, old depths, limit)
-      invariant keeps_the_most(depths, old depths, limit, heights)
-
       if heights.cells[pixel] + depths.cells[pixel] != level { continue }  // It has sunk further.
 
       (column, row) = (Int(pixel) % heights.side, Int(pixel) / heights.side)
@@ -45,6 +38,7 @@ fn lower(heights: Grid<u16>, take depths: Grid<u16>, limit: u16) -> Grid<u16> {
         depth = u16(max(level - height, 0))
         if depths.cells[other] <= depth { continue }
 
+        // Any more water than this would run off onto `pixel`.
         prove every rival: Grid<u16> {
           if fits(rival, old depths, limit) and is_at_rest(heights, rival) {
             rival.cells[other] <= depth

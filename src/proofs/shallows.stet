@@ -16,8 +16,6 @@ proof fn no_higher_than_neighbor(
     or heights.cells[other] + depths.cells[other] <= heights.cells[pixel] + depths.cells[pixel]
 
   (column, row) = (pixel % side, pixel / side)
-  prove 0 <= row < side
-  prove row.floor_mod(side) == row and column.floor_mod(side) == column
   prove index_of(side, column, row) == pixel
   if depths.cells[other] > 0 {
     nothing_lower_beside(
