@@ -63,6 +63,21 @@ test "no fitted stone is carved beyond its outline" (pattern: Pattern, seed: Int
 
 type StoneSize = Int where 10 <= it <= 200
 
+// No two of the places share a row or a column, since whole rows of them could lie in the joints
+// between courses. Two Fibonacci numbers spread them evenly.
+fn share_of_stone(design: Design) -> F64 {
+  (count, stride) = (2584, 1597)
+  paving = layout.pave(design)
+  ground = Ground(design, paving)
+  var on_stone = 0
+  for i in 0..count {
+    point = Point { x: i32(i * stride % count * ticks / count), y: i32(i * ticks / count) }
+    if ground.sample(paving, point).stone > 0 { on_stone += 1 }
+  }
+
+  F64(on_stone) / F64(count)
+}
+
 // Square stones with joints as wide as themselves would cover a quarter of it.
 test "on any street that's allowed, stones show on over a tenth of the ground" (
   pattern: Pattern,
@@ -79,17 +94,15 @@ test "on any street that's allowed, stones show on over a tenth of the ground" (
       continue
     }
 
-    paving = layout.pave(design)
-    ground = Ground(design, paving)
-    var on_stone = 0
-    for row in 0..50 {
-      for column, owner in paving.owners(design.frame(), row) {
-        if ground.at(design.frame().pixel(column, row), owner).stone > 0 { on_stone += 1 }
-      }
-    }
-
-    expect on_stone > 50 * 50 / 10
+    expect share_of_stone(design) > 0.1
   }
+}
+
+// With these seeds, nearly all 50 rows of pixels lie in joints. Of 500 by 500, 39% are on stone.
+test "stones show on the ground even if it has as many courses as rows of pixels" {
+  (length, width) = (Span { low: 80, high: 80 }, Span { low: 10, high: 10 })
+  design = Design { tile: 990, pixels: 50, length, width, joint: 10, seed: each(2, 31) }
+  expect share_of_stone(design).is_near(0.39, 0.03)
 }
 
 // The tile is large enough to hold many patches of moss.
