@@ -29,7 +29,7 @@ Build it with `stet release -o out/cobbles`. All lengths are in millimeters.
 - A joint that's wider than the smallest stone. That's the lesser of the low ends of `--length` and `--width`, whether given or the pattern's defaults.
 - A street of more than 2000000 stones. For both patterns they're counted as tile × tile ÷ ((middle length + joint) × (middle width + joint)), where a middle is halfway along its range, and nothing is rounded.
 
-The default size takes under a second. The largest, 16384 pixels, takes three minutes and 4.4 GB of memory on four cores. A 100 m tile of fans, with a million stones, takes 7 seconds and 1 GB. Two million take up to 35 seconds and 2 GB if they're roughly square, but long, thin ones take far more: over 12 GB for fans of 10 by 500 mm.
+The default size takes under a second. The largest, 16384 pixels, takes three minutes and 4.4 GB of memory on four cores. Lowering a flood with `--puddle-depth` adds a quarter to a half to the time. A 100 m tile of fans, with a million stones, takes 7 seconds and 1 GB. Two million take up to 35 seconds and 2 GB if they're roughly square, but long, thin ones take far more: over 12 GB for fans of 10 by 500 mm.
 
 ## ride
 `ride` follows straight lines through X,Y points, measured from the picture's top left corner, over as many tiles as you like. It prints a CSV line for each pixel on the way:
