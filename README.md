@@ -75,20 +75,23 @@ Over whole tiles the wheels, bed, roll and pitch end as they began. The cargo ma
 The longest run with the default cart and street takes under 3 seconds and 200 MB, and its sound is 58 MB. The time grows with the pixels that pass under the tires. On a 4096-pixel picture that run takes 16 seconds, and 250 m on the widest tires takes 35.
 
 ## What's proved, checked and tested
+For all the rules below, it's only tested that the command line is read rightly, that each option reaches the code that uses it, and that numbers are printed rightly.
+
 Proved:
 - No point lies in two stones' outlines, on the tile or across its edges. Each pixel is given to just the stone whose outline holds it. That doming and chipping stay inside the outline is only tested.
 - A stone's outline covers the same places on every tile, so the part that leaves one edge is there at the opposite one. The dry ground's height, color and roughness repeat with the tile too, and pixels are evenly spaced over its edges. That nothing jumps at an edge is only tested.
 - The lengths that a course is divided into add up to it exactly, and are within the chosen sizes whenever that is possible. Making stones of those lengths is only tested.
 - Every height fits the height picture, for all allowed options and seeds.
 - The color, height, roughness, shine and puddle pictures that `lay` saves are of one street, and each holds its own map of it, pixel for pixel. That the maps are worked out at the same spots is only tested, as are the files' names, what their headers say, that none is left out, and the preview.
-- No depth in the puddle picture is over `--puddle-depth`. Applying that limit adds no water to any pixel, and changes no height. It takes no more than it must: no water that's at rest, within the limit and nowhere deeper than before could be deeper on any pixel. That the option has no other effect on the ground or the rain, and that the other pictures show the water that's left, are only tested.
-- No picture is saved until all six old ones have been removed, and none is removed or saved until a lock has been taken. That the lock keeps two runs in one folder from mixing their streets is only tested.
-- Each bump's ground height is the number in the picture's bytes at the bump's pixel. A path starts on its first waypoint's pixel, visits each of the others, and ends on the last. `--tile` sets the scale whatever the header says. Reading the header, the pixels between waypoints and their order, the distances and printing the numbers are only tested.
+- No depth in the puddle picture is over `--puddle-depth`.
+- Lowering the puddles to a limit adds no water to any pixel, and changes no height. It takes no more water than it must to meet the limit and leave puddles that are level and can't drain. It's only tested that `lay` lowers them no further than `--puddle-depth` asks, that the option has no other effect on the ground or the rain, and that the other pictures show the water that's left.
+- `lay` takes a lock, then removes all six old pictures, and only then saves new ones. That it locks and clears the right folder, so that two runs there can't mix their streets, is only tested.
+- Each ground height that `ride` gives is the number in the picture's bytes at that pixel. A path starts on its first point's pixel, visits each of the others, and ends on the last. `--tile` sets the scale whatever the header says. Reading the header, the pixels between the points and their order, how many tiles are crossed, and the distances are only tested.
 - The wheel is never below the ground under its axle, or above the highest ground within half a tire of its path, carried on past both ends. That ground is the picture's too. Which pixels lie past the ends, how many the wheel reaches, and which way its tire lies are only tested.
 - A cart's run lasts its distance ÷ speed, rounded up exactly. Equal points and runs over 600000 ms are refused, and no other run is refused for its length.
-- Each of a cart's wheels follows the ride of its own path, and starts and ends on that ride's first and last heights. The wheels' offsets, that the rides are those that `ride` prints, the heights in between, the bed, roll and pitch, and printing the numbers are only tested.
+- Each of a cart's wheels starts and ends on the first and last of the heights that were worked out for it. That those are the heights that `ride` gives along that wheel's path is only tested, as are the heights in between, and the bed, roll and pitch.
 - The cargo is never below the bed, and never loses more than 10 mm/s of upward speed in a millisecond.
-- `--every` doesn't change the motion. For each knock, a line at or after its time has one at least as hard, and no line has a knock that didn't happen. Which times get a line is only tested.
+- `--every` doesn't change the motion. For each knock, some line at or after its time has one at least as hard, and no line has a knock that didn't happen. Which times get a line, and that a knock counts toward just the next one, are only tested.
 - `cart` saves no sound until its run has been worked out, and then it's that run's. It has 48 samples for each millisecond, and none is beyond ±32000. Putting them in a WAV is only tested.
 
 Checked on every run, which stops before saving anything if the check fails:
@@ -98,7 +101,7 @@ Checked on every run, which stops before saving anything if the check fails:
 Only tested:
 - No picture has a seam. Over an edge, the dry ground runs on to within 0.01 mm, and its color and roughness to within a fraction of a level. Rain, damp rims and the preview's light come out the same when the tile's edges are moved, though rain that has two equally low ways down may take the other one.
 - The rain comes to rest, collects in the right hollows, and isn't lost on the way.
-- Odd mixes of stones can be laid without stopping the program, and joints are at least as wide as asked. Stones of any one size show on over a tenth of the street, even with the widest joint.
+- Odd mixes of stones can be laid without stopping the program, and joints are at least as wide as asked. Stones of any one size show on over a tenth of the street, even with the widest joint. That's tested for sizes from 10 to 200 mm, and fails for some very long, thin stones (see REVIEWS.md).
 - The patterns, the tracks, the moss and the wheel's exact height.
 - A straight ride has the same wheel heights as that stretch of a longer ride that repeats it, so one over whole tiles ends as high as it began.
 - Over whole tiles, a cart's wheels, bed, roll and pitch end as they began.
