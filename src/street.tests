@@ -244,3 +244,32 @@ test "the deepest tracks, the tallest stones and the thickest moss fit the heigh
   // Nor is any cut off at black or white.
   expect build(design).terrain.heights.cells.all(height => 0 < height < 65_535)
 }
+
+// The mean red, green, blue and roughness at the middles of a grid of 25 by 25 squares.
+fn means_at_625_spots(design: Design) -> List<F64> {
+  (texels, stride) = (build(design).texels, design.pixels / 25)
+  spots = List.filled_by(625, i => {
+    texels.at(i % 25 * stride + stride / 2, i / 25 * stride + stride / 2)
+  })
+
+  sums = [0, 1, 2].map(channel => spots.sum(texel => Int(texel.color.le_bytes()[channel])))
+  (sums + [spots.sum(texel => Int(texel.roughness))]).map(sum => F64(sum) / 625)
+}
+
+test "a 25-pixel picture has the mean color and roughness of the same spots in a large one" {
+  set_time_limit(120s)
+  size = each<Span?>(none, Span { low: 30, high: 50 })
+  design = Design {
+    pattern: each(Pattern.all),
+    length: size,
+    width: size,
+    rain: 0,
+    moss: 0,
+    track_depth: 0,
+  }
+
+  large = means_at_625_spots(Design { ..design, pixels: 1025 })
+  for i, mean in means_at_625_spots(Design { ..design, pixels: 25 }) {
+    expect mean.is_near(large[i], 3)
+  }
+}
