@@ -1,7 +1,7 @@
 import cli
 import ./design { Pattern, Percent, Span }
 import ./layout
-import ./tile { ticks }
+import ./tile { Pixels, ticks }
 
 const yard = Design {
   tile: 1000,
@@ -62,6 +62,29 @@ test "no fitted stone is carved beyond its outline" (pattern: Pattern, seed: Int
 }
 
 type StoneSize = Int where 10 <= it <= 200
+
+// A stone's flank is less steep than 6 in 1, and the sand's grain is under 1 mm. So the places that
+// are judged are over a millimeter from any sand.
+test "a spot that stands well above the sand is all stone, however large the pixels are" (
+  pattern: Pattern,
+  pixels: Pixels,
+  seed: Int,
+) {
+  design = Design { ..yard, pattern, pixels: each(pixels, 1 + pixels % 32), moss: 0, seed }
+  paving = layout.pave(design)
+  ground = Ground(design, paving)
+  var raised = 0
+  for i in 0..400 {
+    point = Point { x: i32(i * 153 % 400 * ticks / 400), y: i32(i * ticks / 400) }
+    spot = ground.sample(paving, point)
+    if spot.height > ground.at(point, none).height + 7 {
+      expect spot.stone == 1
+      raised += 1
+    }
+  }
+
+  expect raised > 40
+}
 
 // No two of the places share a row or a column, since whole rows of them could lie in the joints
 // between courses. Two Fibonacci numbers spread them evenly.

@@ -1,7 +1,8 @@
 import ./design { Pattern, Span }
 import ./ground { Ground }
 import ./layout
-import ./tile { ticks }
+import ./paving { Paving }
+import ./tile { Pixels, Tile, ticks }
 
 // Its track lies over the left and right edges.
 const yard = Design {
@@ -39,6 +40,56 @@ test "color and roughness run on over the edges, to well within one level of a p
       expect (here.color.r / there.color.r).is_near(1, 0.002)
       expect (here.color.g / there.color.g).is_near(1, 0.002)
       expect (here.color.b / there.color.b).is_near(1, 0.002)
+    }
+  }
+}
+
+type StoneSize = Int where 10 <= it <= 200
+
+// The mean levels of red, green, blue and roughness, at 50 by 50 spots.
+fn mean_levels(design: Design, paving: Paving) -> List<F64> {
+  (ground, painter) = (Ground(design, paving), Painter(design))
+  spots = Tile { mm: design.tile, pixels: 50 }
+  var texels = List<Texel>()
+  for row in 0..spots.pixels {
+    for column, owner in paving.owners(spots, row) {
+      point = spots.pixel(column, row)
+      texels.push(painter.finish(point, ground.at(point, owner)).to_texel())
+    }
+  }
+
+  sums = [0, 1, 2].map(channel => texels.sum(texel => Int(texel.color.le_bytes()[channel])))
+  (sums + [texels.sum(texel => Int(texel.roughness))]).map(sum => F64(sum) / F64(texels.size))
+}
+
+// One paving serves for all, since courses wander less under very large pixels. It has hundreds of
+// stones, so that their markings even out.
+test "the same stones have the same mean color and roughness, whatever the pixels' size" (
+  pattern: Pattern,
+  length: StoneSize,
+  width: StoneSize,
+  gap: u8,
+  pixels: Pixels,
+  seed: Int,
+) {
+  joint = Int(gap) % (min(length, width) + 1)
+  finest = Design {
+    pattern,
+    tile: 16 * (max(length, width) + joint),
+    pixels: 16_384,
+    length: Span { low: length, high: length },
+    width: Span { low: width, high: width },
+    joint,
+    moss: 0,
+    track_depth: 0,
+    seed,
+  }
+
+  paving = layout.pave(finest)
+  fine = mean_levels(finest, paving)
+  for side in [pixels, 1 + pixels % 32] {
+    for i, mean in mean_levels(Design { ..finest, pixels: side }, paving) {
+      expect mean.is_near(fine[i], 3)
     }
   }
 }
