@@ -20,6 +20,7 @@ None.
 14. All runs share one scale of loudness, on which level ground is silent and nothing clips. The same run gives the same sound, byte for byte.
 15. No water is deeper than `--puddle-depth`.
 16. `--puddle-depth` never adds water to a pixel, and never changes the height picture.
+17. A spot that's on a stone is painted as stone, however large the pixels are.
 
 ## Other rules
 - Stone sizes are those before fitting and chipping, which change them a little. If no mix of the chosen sizes closes a course, its stones are all stretched or squeezed alike.
@@ -27,6 +28,8 @@ None.
 - Long, thin stones count as one each toward the limit of 2000000, whatever memory they take.
 - A whole number of fans spans the tile, each about eleven stones wide. Their courses thin toward the ends, down to half the chosen width less half a joint, and the stones there are shorter too.
 - `--joint` is the narrowest gap. A splinter that fitting leaves too thin to carve becomes sand.
+- A stone's outermost millimeter shades into the sand, at any size of pixel. A pixel shows just the spot at its middle, so large ones can all fall between the stones.
+- Markings and bumps that are smaller than a pixel fade out. So does the courses' wander, once a pixel is over three stones across, and the stones then lie a little differently than in a finer picture.
 - Without `--track`, tracks lie at a quarter and three quarters of the tile. `--track-depth` is at most 30 mm, to fit the height picture, and a rut's depth varies by up to a third along its length.
 - Both roughness and shine are saved, and each is the other's negative.
 - The height picture is the solid ground without the water, so a wheel rolls on the bottom of a puddle.

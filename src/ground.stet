@@ -13,6 +13,9 @@ import ./tracks { Tracks, wear_repeats }
 // it, and for the tallest stone above it.
 const sand_level: F32 = 37
 
+// A stone's paint shades into the sand's over this much of its edge.
+const sandy_rim: F32 = 1
+
 pub type Ground {
   tile: Tile,
   centers: List<Point>,
@@ -30,7 +33,7 @@ pub type Ground {
 pub data Spot {
   height: F32,
   polish: F32,     // how much the cart wheels have rubbed here
-  moss: F32 = 0,   // the share of the pixel that moss hides
+  moss: F32 = 0,   // the share of the spot that moss hides
   stone: F32 = 0,  // the share that's stone, under any moss
   crown: F32 = 0,  // about 1 on top of a stone, and 0 at its foot
   chipped: F32 = 0,
@@ -94,13 +97,15 @@ fn Ground.above_sand(self, point: Point, owner: Int?, polish: F32) -> Spot {
 
   flaws = flaws_of(@lumps.at(point, carving.variant), @dents.at(point, carving.variant))
   face = carving.face(@tile.offset_mm(@centers[number].offset_to(point)), flaws, polish)
+
+  // The sand's grain dies away over a pixel. What the spot is made of doesn't depend on the pixels.
   blur = max(@tile.mm_per_pixel(), 1)
-  stone = smoothstep(0, blur, face.depth)
+  smoothness = smoothstep(0, blur, face.depth)
   proof smoothstep_is_a_share(0, blur, face.depth)
   Spot {
-    height: with_grain(face.height, grain, stone, polish),
+    height: with_grain(face.height, grain, smoothness, polish),
     polish,
-    stone,
+    stone: smoothstep(0, sandy_rim, face.depth),
     crown: face.height / carving.rise,
     chipped: face.chipped,
     variant: carving.variant,
@@ -120,12 +125,12 @@ fn flaws_of(lumps: F32, dents: F32) -> Flaws {
 }
 
 // Stone is less grainy than sand, and polished stone less still.
-fn with_grain(height: F32, grain: F32, stone: F32, polish: F32) -> F32 {
+fn with_grain(height: F32, grain: F32, smoothness: F32, polish: F32) -> F32 {
   proved require 0 <= height <= 21 and -1 <= grain <= 1
-  proved require 0 <= stone <= 1.0001 and 0 <= polish <= 1.001
+  proved require 0 <= smoothness <= 1.0001 and 0 <= polish <= 1.001
   claim -0.61 <= result <= 21.61
 
-  height + (0.6 - (0.4 + 0.15 * polish) * stone) * grain
+  height + (0.6 - (0.4 + 0.15 * polish) * smoothness) * grain
 }
 
 // The ground is the same on every tile, so a stone keeps its shape and markings over an edge.
