@@ -281,6 +281,32 @@ test "a street of more than 2000000 stones is refused before any is laid" with s
   })
 }
 
+test "stones may be 30 times as long as wide, or as wide as long, and no more" with scenarios {
+  with_tool(() => {
+    expect run_command("lay street --pixels 64 --length 200-400 --width 10") == CommandResult {}
+    expect run_command("lay street --pixels 64 --length 10 --width 200-400") == CommandResult {}
+
+    rule = "neither --length nor --width may be more than 30 times the other"
+    expect_not_laid("--pixels 64 --length 4000 --width 10 --tile 20100", rule)
+    expect_not_laid("--pixels 64 --length 200-401 --width 10", rule)
+    expect_not_laid("--pixels 64 --pattern fans --width 2851 --tile 15000", rule)
+    expect_not_laid("--pixels 64 --pattern fans --length 470 --width 10 --joint 10", rule)
+  })
+}
+
+test "thin stones that break another rule too are refused for that one" with scenarios {
+  with_tool(() => {
+    thin = "lay note --length 400 --width 10"
+    expect_refusal("{thin} --tile 2000", 2, "at least five times the largest stone")
+    expect_refusal("{thin} --joint 11", 2, "--joint must be no wider")
+    expect_refusal("{thin} --joint 0 --tile 100000", 2, "more than 2000000 stones")
+    expect_refusal("{thin} --track 2401", 2, "--track must be from 0")
+    expect_refusal("{thin} --moss 101", 2, "--moss: must be from 0 to 100")
+    expect_refusal("{thin} extra", 2, "too many arguments")
+    expect_refusal("lay --length 400 --width 10", 2, "too few arguments")
+  })
+}
+
 test "--puddle-depth applies after the drying, and water may be just that deep" with scenarios {
   with_tool(() => {
     (mm, depth) = each((3, "3.000"), (9, "8.800"))
