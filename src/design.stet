@@ -115,6 +115,13 @@ pub proof fn stones_are_limited(design: Design) {
     >= (2 * design.tile) * (2 * design.tile)
 }
 
+// In every design, a stone of the middle size is at most 30 times as long as wide, and the reverse.
+pub proof fn stones_are_cobbles(design: Design) {
+  spec length = design.lengths().low + design.lengths().high
+  spec width = design.widths().low + design.widths().high
+  claim max(length, width) <= 30 * min(length, width)
+}
+
 expect Span.read("120-180") == Span { low: 120, high: 180 }
 expect Span.read("150") == Span { low: 150, high: 150 }
 expect ["", "-", "5", "180-120", "120-", "-120", "10-20-30"].all(text => Span.read(text) is none)

@@ -65,3 +65,27 @@ test "the count of stones isn't rounded, may equal the limit, and uses the patte
     expect not is_allowed("{options} --joint 0 --tile {largest_tile + 1}")
   }
 }
+
+test "stones are allowed just if neither middle size is over 30 times the other" (
+  pattern: Pattern,
+  given: Range?,
+  is_long: Bool,
+  spread: u8,
+  gap: u8,
+) {
+  (short, long) = if is_long { ("--width", "--length") } else { ("--length", "--width") }
+  usual: Range = match pattern {
+    :rows => if is_long { (105, 135) } else { (130, 220) }
+    :fans => if is_long { (85, 105) } else { (80, 110) }
+  }
+
+  range = given else usual
+  middle = F64(range.0 + range.1) / 2
+  near = (30 * middle).round().to_int() else panic("sizes are finite")
+  var options = "--pattern {pattern.name} --tile 40000 --joint {gap % 11}"
+  if given is not none { options.add(" {short} {written(range)}") }
+  for over in -1..=1 {
+    (low, high) = (near - spread - 1, near + spread + 1 + over)
+    expect is_allowed("{options} {long} {low}-{high}") == (F64(low + high) / 2 / middle <= 30)
+  }
+}

@@ -121,6 +121,39 @@ test "on any street that's allowed, stones show on over a tenth of the ground" (
   }
 }
 
+type ShortSize = Int where 10 <= it <= 40
+type LongSize = Int where 10 <= it <= 5000
+
+// The smallest tiles and the widest joints leave the least stone.
+test "stones of any shape and mix are refused, or cover over a twentieth of the street" (
+  pattern: Pattern,
+  short: (ShortSize, ShortSize?),
+  long: (LongSize, LongSize?),
+  is_turned: Bool,
+  room: u8,
+  seed: Int,
+) {
+  sizes = [short, long].map(((a, b)) => Span { low: min(a, b else a), high: max(a, b else a) })
+  (length, width) = if is_turned { (sizes[0], sizes[1]) } else { (sizes[1], sizes[0]) }
+  joint = min(length.low, width.low)
+  smallest = 5 * (max(length.high, width.high) + joint)
+  stones = "--pattern {pattern.name} --length {length} --width {width} --joint {joint}"
+  options = "{stones} --tile {smallest + smallest * room / 1000} --seed={seed}"
+  design = cli.parse<Design>("lay", options.words().list()) catch _ {
+    expect sizes[1].low + sizes[1].high > 30 * (sizes[0].low + sizes[0].high)
+    return
+  }
+
+  expect share_of_stone(design) > 0.05
+}
+
+// Of the streets that were searched, these two have the least stone among square and thin shapes.
+test "the barest streets that are known have over a twentieth of stone" {
+  (tile, longest, seed) = each((106, 10, 170), (3044, 590, 41))
+  (length, width) = (Span { low: 10, high: longest }, Span { low: 10, high: 10 })
+  expect share_of_stone(Design { pattern: :fans, tile, length, width, joint: 10, seed }) > 0.05
+}
+
 // With these seeds, nearly all 50 rows of pixels lie in joints. Of 500 by 500, 39% are on stone.
 test "stones show on the ground even if it has as many courses as rows of pixels" {
   (length, width) = (Span { low: 80, high: 80 }, Span { low: 10, high: 10 })
