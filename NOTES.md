@@ -21,11 +21,13 @@ None.
 15. No water is deeper than `--puddle-depth`.
 16. `--puddle-depth` never adds water to a pixel, and never changes the height picture.
 17. A spot that's on a stone is painted as stone, however large the pixels are.
+18. Stones cover over a twentieth of every street that `lay` accepts.
 
 ## Other rules
 - Stone sizes are those before fitting and chipping, which change them a little. If no mix of the chosen sizes closes a course, its stones are all stretched or squeezed alike.
 - The tile is at least five times the largest stone and its joint, and no stone is under 10 mm.
 - Long, thin stones count as one each toward the limit of 2000000, whatever memory they take.
+- Stones that are too thin are refused for that only if the command line has no other fault.
 - A whole number of fans spans the tile, each about eleven stones wide. Their courses thin toward the ends, down to half the chosen width less half a joint, and the stones there are shorter too.
 - `--joint` is the narrowest gap. A splinter that fitting leaves too thin to carve becomes sand.
 - A stone's outermost millimeter shades into the sand, at any size of pixel. A pixel shows just the spot at its middle, so large ones can all fall between the stones.

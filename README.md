@@ -28,6 +28,7 @@ Build it with `stet release -o out/cobbles`. All lengths are in millimeters.
 `lay` refuses these as wrong command lines, before it makes a folder or changes a file:
 - A joint that's wider than the smallest stone. That's the lesser of the low ends of `--length` and `--width`, whether given or the pattern's defaults.
 - A street of more than 2000000 stones. For both patterns they're counted as tile × tile ÷ ((middle length + joint) × (middle width + joint)), where a middle is halfway along its range, and nothing is rounded.
+- Stones whose middle length is more than 30 times their middle width, or the other way round, in either pattern. The middles are those of the ranges, given or default, with no joint added. Exactly 30 times is allowed.
 
 The default size takes under a second. The largest, 16384 pixels, takes three minutes and 4.4 GB of memory on four cores. Lowering a flood with `--puddle-depth` adds a quarter to a half to the time. A 100 m tile of fans, with a million stones, takes 7 seconds and 1 GB. Two million take up to 35 seconds and 2 GB if they're roughly square, but long, thin ones take far more: over 12 GB for fans of 10 by 500 mm.
 
@@ -95,7 +96,7 @@ Proved:
 - `cart` saves no sound until its run has been worked out, and then it's that run's. It has 48 samples for each millisecond, and none is beyond ±32000. Putting them in a WAV is only tested.
 
 Checked on every run, which stops before saving anything if the check fails:
-- The joint is no wider than the smallest stone, and the count of stones is at most 2000000. It's proved that options which pass these checks are within both limits. That all within the limits pass, and that a refusal leaves the files alone, are only tested.
+- The joint is no wider than the smallest stone, the count of stones is at most 2000000, and neither middle size is over 30 times the other. It's proved that options which pass these checks are within all three limits. That all within the limits pass, and that a refusal leaves the files alone, are only tested.
 - No wet pixel has a lower surface beside it, before or after `--puddle-depth` is applied. From that it's proved that every puddle is level, and that water could reach no lower surface without first climbing to the height of its own surface.
 
 Only tested:

@@ -58,7 +58,9 @@ pub data Design {
     "--joint must be no wider than the smallest stone, which is the least of --length and --width",
     has_few_enough_stones(tile, length else pattern.length, width else pattern.width, joint),
     "the street would have more than 2000000 stones, so choose a smaller tile or larger stones",
-    track.all(place => 0 <= place <= tile), "--track must be from 0 to the tile's side"
+    track.all(place => 0 <= place <= tile), "--track must be from 0 to the tile's side",
+    is_cobble_shaped(length else pattern.length, width else pattern.width),
+    "neither --length nor --width may be more than 30 times the other, taking each at its middle"
 
 // With this much room, no stone can reach around the tile to meet itself.
 fn has_room(tile: Side, length: Span, width: Span, joint: Joint) -> Bool {
@@ -74,6 +76,12 @@ fn is_narrow(joint: Joint, length: Span, width: Span) -> Bool {
 fn has_few_enough_stones(tile: Side, length: Span, width: Span, joint: Joint) -> Bool {
   room = (length.low + length.high + 2 * joint) * (width.low + width.high + 2 * joint)
   4 * tile * tile <= 2_000_000 * room
+}
+
+// Courses wander by a share of the longest side, so thinner stones would cut each other away.
+fn is_cobble_shaped(length: Span, width: Span) -> Bool {
+  (along, across) = (length.low + length.high, width.low + width.high)
+  along <= 30 * across and across <= 30 * along
 }
 
 pub Design is cli.Cli {

@@ -117,6 +117,10 @@ test "any stones can be laid, and no joint is narrower than asked" (
   track_depth: TrackDepth,
   seed: Int,
 ) {
+  // `lay` refuses such thin stones.
+  (length, width) = (sizes[0] + sizes[1], sizes[2] + sizes[3])
+  if max(length, width) > 30 * min(length, width) { return }
+
   design = Design { ..odd_design(pattern, sizes, gap, room, seed), track_depth }
   tile = build(design).tile
   paving = layout.pave(design)
