@@ -198,6 +198,21 @@ test "in the saved pictures, no water has a lower place beside it" with scenario
   })
 }
 
+test "lay saves in a folder whose path ends in a dot" with scenarios {
+  with_tool(() => {
+    options = "--pattern fans --pixels 25 --rain 0 --moss 0 --track-depth 0"
+    expect run_command("lay street/. {options}") == CommandResult {}
+    expect_table("ride street/height.ppm 0,0 0,480 --radius 0", [
+      "0.000,0,0,42.916,42.916",
+      "96.000,0,1,44.353,44.353",
+      "192.000,0,2,46.295,46.295",
+      "288.000,0,3,45.620,45.620",
+      "384.000,0,4,48.569,48.569",
+      "480.000,0,5,49.298,49.298",
+    ])
+  })
+}
+
 test "a run that fails leaves no mix of two streets" with scenarios {
   // The last picture can't be replaced, since it's a folder.
   files = [("out/color.ppm", "old"), ("out/preview.ppm/kept", ""), ("out/notes", "mine")]
