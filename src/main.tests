@@ -213,6 +213,36 @@ test "lay saves in a folder whose path ends in a dot" with scenarios {
   })
 }
 
+// Each is a way to stay in a folder.
+table Detour | text: Str {
+  slash      | "/"
+  dot        | "/."
+}
+
+type Detours = List<Detour> where it.size <= 3
+
+fn spelled(detours: Detours) -> Text { detours.map(detour => detour.text).join("") }
+
+test "however a folder is spelled, lay saves the same six pictures in it" (
+  before: Detours,
+  after: Detours,
+  is_new: Bool,
+) with scenarios {
+  with_tool(() => {
+    expect run_command("lay plain {tiny}") == CommandResult {}
+    if not is_new {
+      expect run_command("lay out {tiny} --seed 2") == CommandResult {}
+    }
+
+    expect run_command("lay .{spelled(before)}/out{spelled(after)} {tiny}") == CommandResult {}
+    expect run_command("lay .{spelled(after)} {tiny}") == CommandResult {}
+    for picture in Picture.all {
+      name = "{picture.name}.ppm"
+      expect saved("out/{name}") == saved("plain/{name}") and saved(name) == saved("plain/{name}")
+    }
+  })
+}
+
 test "a run that fails leaves no mix of two streets" with scenarios {
   // The last picture can't be replaced, since it's a folder.
   files = [("out/color.ppm", "old"), ("out/preview.ppm/kept", ""), ("out/notes", "mine")]
@@ -227,6 +257,17 @@ test "a run that fails leaves no mix of two streets" with scenarios {
 
 test "two runs that save in one folder at once leave one street" with scenarios {
   with_tool(() => check_concurrent("lay out {tiny} --seed 1", "lay out {tiny} --seed 2"))
+}
+
+test "two runs that spell one folder differently take turns" with scenarios {
+  (first, second) = each(("out/.", "out"), ("./out/", "out/./."))
+  with_tool(() => {
+    for folder in [first, second] {
+      expect run_command("lay {folder} {tiny}") == CommandResult {}
+    }
+
+    check_concurrent("lay {first} {tiny} --seed 1", "lay {second} {tiny} --seed 2")
+  })
 }
 
 test "however runs overlap, stop or fail, the pictures that are left are of one street"
