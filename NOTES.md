@@ -42,7 +42,7 @@ None.
 - A waypoint stands for the pixel that it's in, and distances are measured between those pixels' middles. The wheel feels only the pixels under its tire along its path, carried on past both ends. It feels one that's exactly a radius away.
 - A tire feels the highest pixel at most half its width away along the step's row, or along its column if the leg crosses more columns than rows. A corner belongs to the leg that arrives there, and the start to the first leg that leaves its pixel. A path that never leaves its pixel ignores the tire.
 - A cart's heights are rounded to 0.001 mm before further use, and its wheels' offsets to millimeters before they're added to the points. Halves round away from zero.
-- `lay` replaces its own six pictures in the folder and nothing else. If it fails while saving, some are missing, but those that remain are of one street. Runs that save in one folder at once take turns, and the last one's street stays.
+- `lay` replaces its own six pictures in the folder and nothing else. If it fails while saving, some are missing, but those that remain are of one street. Runs that save in one folder at once take turns, however they spell its path, and the last one's street stays.
 - `cart` saves its sound whole or not at all, before it prints anything, and makes no folder for it. A clack starts at its knock's time, so one at the run's end is heard at the start.
 - A `--sound` that names the height picture is a wrong command line.
 - The exit code is 2 for a wrong command line, and 1 for a file that can't be read, understood or saved.

@@ -51,7 +51,9 @@ fn lay(folder: Path, design: Design) {
 
   io.make_folders(folder)
   made = street.build(design)
-  _lock = io.lock("{folder}/")
+
+  // Only a folder has a `/.`. A bare slash would make an invalid Path of a folder such as `a/.`.
+  _lock = io.lock("{folder}/.")
   remove_pictures(folder)
   for picture in Picture.all { io.save(path_of(picture, folder), picture.encode(made)) }
 }
