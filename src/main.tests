@@ -515,6 +515,28 @@ fn expect_table(arguments: Str, lines: [Str]) {
   expect run_command(arguments) == CommandResult { stdout }
 }
 
+test "ride and cart read a header whose comments end in carriage returns" with scenarios {
+  with_tool(() => {
+    pixels = "000000AAAAAAZZZZZZaaaaaa"
+    write_file("bare.ppm", "P6\r# tile 100 mm\r2 2\r65535\r{pixels}")
+    expect_table("ride bare.ppm 0,0 0,50 50,50 --radius 0", [
+      "0.000,0,0,12.336,12.336",
+      "50.000,0,1,23.130,23.130",
+      "100.000,1,1,24.929,24.929",
+    ])
+
+    write_file("mixed.ppm", "P6\r\n# edited\r# tile 200 mm\r\n2 2\n65535\n{pixels}")
+    expect_table("ride mixed.ppm 0,0 100,0 --radius 0", [
+      "0.000,0,0,12.336,12.336",
+      "100.000,1,0,16.705,16.705",
+    ])
+
+    write_lettered_picture(100, 2, "0AZa")
+    expect thousandths_from("cart bare.ppm 0,0 0,100")
+      == thousandths_from("cart height.ppm 0,0 0,100")
+  })
+}
+
 test "a ride over one tile ends at the height at which it began" with scenarios {
   with_tool(() => {
     write_flat_picture("height.ppm", 4, [(0, 3, 23_130)])
