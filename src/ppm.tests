@@ -14,6 +14,49 @@ test "another program's header is read, and pixels that look like a header aren'
     == DeepGray { grid: Grid { side: 1, cells: [0x2023] }, comments: ["one", "two"] }
 }
 
+table Blank       | text: Str {
+  space           | " "
+  tab             | "\t"
+  line_feed       | "\n"
+  carriage_return | "\r"
+}
+
+table Remark    | text: Str {
+  empty         | ""
+  scale         | "tile 100 mm"
+  like_a_header | "P6 # 3 3 255"
+}
+
+// What the format allows between the parts of a header.
+type Filler = blank(Blank) | comment(Remark, ends_in_return: Bool)
+type Gap = List<Filler> where it.size > 0
+
+test "any header that the format allows is read, and its pixels start one byte after it" (
+  gaps: (Gap, Gap, Gap),
+  last: Blank,
+  first_pixel: Blank,
+) {
+  var file = "P6", comments = List<Text>()
+  for (gap, number) in [(gaps.0, 1), (gaps.1, 1), (gaps.2, 65_535)] {
+    for filler in gap {
+      match filler {
+        :blank(blank) => file.add(blank.text)
+        :comment(remark, ends_in_return) => {
+          file.add("# {remark.text}{if ends_in_return { "\r" } else { "\n" }}")
+          comments.push(remark.text)
+        }
+      }
+    }
+
+    file.add_int(number)
+  }
+
+  pixel = first_pixel.text.repeat(6)
+  grid = Grid { side: 1, cells: [257 * u16(pixel[0])] }
+  expect read_deep_gray("{file}{last.text}{pixel}") == DeepGray { grid, comments }
+  expect read_deep_gray("{file}\r\n{pixel}") fails :wrong_size
+}
+
 test "what isn't a height picture is refused" {
   for file in ["", "P3 1 1 65535\n", "P6 1 1", "P6 1 1 65535", "P6 -1 -1 65535\n", "P6 # endless"] {
     expect read_deep_gray(file) fails :not_ppm
