@@ -39,6 +39,7 @@ None.
 - The street has no gutter, and water runs only downhill. It "can't drain" where it could reach no lower place without first climbing.
 - Water flows to any of the eight pixels around it. After the rain, each puddle dries by 1.2 mm, so shallower ones vanish. Water above 65.535 mm runs off.
 - `--puddle-depth` applies after the drying, and leaves each pixel the most water that rules 3, 4, 15 and 16 allow. So a puddle that's too deep sinks as a whole, and a hollow that's cut off as it sinks stays full to its rim, unless that's too deep as well. It doesn't dry again.
+- A comment in a picture's header ends at the first carriage return or line feed. Exactly one white space byte follows the 65535, so a carriage return and a line feed there are one too many.
 - A waypoint stands for the pixel that it's in, and distances are measured between those pixels' middles. The wheel feels only the pixels under its tire along its path, carried on past both ends. It feels one that's exactly a radius away.
 - A tire feels the highest pixel at most half its width away along the step's row, or along its column if the leg crosses more columns than rows. A corner belongs to the leg that arrives there, and the start to the first leg that leaves its pixel. A path that never leaves its pixel ignores the tire.
 - A cart's heights are rounded to 0.001 mm before further use, and its wheels' offsets to millimeters before they're added to the points. Halves round away from zero.

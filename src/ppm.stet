@@ -107,6 +107,7 @@ pub fn read_deep_gray(file: [u8]) -> DeepGray {
 data Header { side: Pixels, comments: List<Text>, end: Size }
 
 const digits = ascii_set("0123456789")
+const line_ends = ascii_set("\r\n")
 
 fn read_header(file: [u8]) -> Header {
   if not file.starts_with("P6") { fail Unreadable.not_ppm }
@@ -117,9 +118,10 @@ fn read_header(file: [u8]) -> Header {
     if byte.is_space() {
       at += 1
     } else if byte == '#' {
-      (line, _) = file[at + 1..].cut('\n')
-      comments.push(line.trim().utf8_lossy())
-      at += 1 + line.size
+      rest = file[at + 1..]
+      length = rest.find_in(line_ends) else fail Unreadable.not_ppm
+      comments.push(rest[..length].trim().utf8_lossy())
+      at += 1 + length
     } else {
       end = file.skip(at, digits)
       numbers.push(file[at..end].to_int() else fail Unreadable.not_ppm)
