@@ -1,7 +1,7 @@
 # Notes
 
 ## Open questions
-None.
+- Should the courses wander alike at every size of pixel? Today their wander fades once a pixel is over three stones across, so the stones lie a little differently than in a finer picture. A small picture's mean color and roughness can then miss a large one's by more than the 3 levels that were asked for. With `--length 12 --width 12 --joint 0 --rain 0 --moss 0 --track-depth 0`, 25 pixels are 7 levels from the same spots of 1025. Keeping the wander mends that, but changes the height and puddle pictures of such streets, which had to stay byte for byte. So it still fades, and the paint matches the heights.
 
 ## Rules that must always hold
 1. Stones never overlap, even across the tile's edge.
@@ -31,7 +31,7 @@ None.
 - A whole number of fans spans the tile, each about eleven stones wide. Their courses thin toward the ends, down to half the chosen width less half a joint, and the stones there are shorter too.
 - `--joint` is the narrowest gap. A splinter that fitting leaves too thin to carve becomes sand.
 - A stone's outermost millimeter shades into the sand, at any size of pixel. A pixel shows just the spot at its middle, so large ones can all fall between the stones.
-- Markings and bumps that are smaller than a pixel fade out. So does the courses' wander, once a pixel is over three stones across, and the stones then lie a little differently than in a finer picture.
+- Markings and bumps that are smaller than a pixel fade out.
 - Without `--track`, tracks lie at a quarter and three quarters of the tile. `--track-depth` is at most 30 mm, to fit the height picture, and a rut's depth varies by up to a third along its length.
 - Both roughness and shine are saved, and each is the other's negative.
 - The height picture is the solid ground without the water, so a wheel rolls on the bottom of a puddle.
@@ -44,6 +44,7 @@ None.
 - A tire feels the highest pixel at most half its width away along the step's row, or along its column if the leg crosses more columns than rows. A corner belongs to the leg that arrives there, and the start to the first leg that leaves its pixel. A path that never leaves its pixel ignores the tire.
 - A cart's heights are rounded to 0.001 mm before further use, and its wheels' offsets to millimeters before they're added to the points. Halves round away from zero.
 - `lay` replaces its own six pictures in the folder and nothing else. If it fails while saving, some are missing, but those that remain are of one street. Runs that save in one folder at once take turns, however they spell its path, and the last one's street stays.
+- A picture that's a symbolic link is replaced by a plain file.
 - `cart` saves its sound whole or not at all, before it prints anything, and makes no folder for it. A clack starts at its knock's time, so one at the run's end is heard at the start.
-- A `--sound` that names the height picture is a wrong command line.
+- A `--sound` that names the height picture is a wrong command line. Any other file that it names is replaced.
 - The exit code is 2 for a wrong command line, and 1 for a file that can't be read, understood or saved.
