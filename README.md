@@ -23,14 +23,14 @@ Build it with `stet release -o out/cobbles`. All lengths are in millimeters.
 | shine.ppm | The negative of roughness |
 | preview.ppm | The street in sunlight |
 
-`--puddle-depth` is the deepest that water may be, as a whole number from 0 to 65. By default there's no limit. With heavy rain, it gives a street that's wet all over, with stones that still show in its tracks. It applies last, once the rain has come to rest and the puddles have dried by 1.2 mm. A puddle that's too deep sinks just far enough, and stays level, so it may shrink or break into smaller ones. The water that's taken is gone. All the pictures show what's left, so 0 gives the same as `--rain 0`.
+`--puddle-depth` is the deepest that water may be, as a whole number from 0 to 65. By default there's no limit. With heavy rain, it keeps the stones showing in the tracks, but leaves most of the street dry: `--rain 5 --puddle-depth 4` wets 11% of the pixels, where the default street has 20%. It applies last, once the rain has come to rest and the puddles have dried by 1.2 mm. A puddle that's too deep sinks just far enough, and stays level, so it may shrink or break into smaller ones. The water that's taken is gone. All the pictures show what's left, so 0 gives the same as `--rain 0`.
 
 `lay` refuses these as wrong command lines, before it makes a folder or changes a file:
 - A joint that's wider than the smallest stone. That's the lesser of the low ends of `--length` and `--width`, whether given or the pattern's defaults.
 - A street of more than 2000000 stones. For both patterns they're counted as tile × tile ÷ ((middle length + joint) × (middle width + joint)), where a middle is halfway along its range, and nothing is rounded.
 - Stones whose middle length is more than 30 times their middle width, or the other way round, in either pattern. The middles are those of the ranges, given or default, with no joint added. Exactly 30 times is allowed.
 
-The default size takes under a second. The largest, 16384 pixels, takes three minutes and 4.4 GB of memory on four cores. Lowering a flood with `--puddle-depth` adds a quarter to a half to the time. A 100 m tile of fans, with a million stones, takes 7 seconds and 1 GB. Two million take up to 35 seconds and 2 GB if they're roughly square, but long, thin ones take far more: over 12 GB for fans of 10 by 500 mm.
+The default size takes under a second. The largest, 16384 pixels, takes three to four minutes and 4.6 GB of memory on four cores with the default stones and tile. More stones take more: a 100 m tile of fans takes over five minutes and 5.7 GB at that size. Lowering a flood with `--puddle-depth` adds a quarter to a half to the time. At the default size that tile of fans, with its million stones, takes 7 seconds and 1 GB. Two million take up to 35 seconds and 2 GB if they're roughly square, but long, thin ones take far more: two million of 10 by 300 mm took up to two minutes and 14 GB.
 
 ## ride
 `ride` follows straight lines through X,Y points, measured from the picture's top left corner, over as many tiles as you like. It prints a CSV line for each pixel on the way:
@@ -86,7 +86,7 @@ Proved:
 - The color, height, roughness, shine and puddle pictures that `lay` saves are of one street, and each holds its own map of it, pixel for pixel. That the maps are worked out at the same spots is only tested, as are the files' names, what their headers say, that none is left out, and the preview.
 - No depth in the puddle picture is over `--puddle-depth`.
 - Lowering the puddles to a limit adds no water to any pixel, and changes no height. It takes no more water than it must to meet the limit and leave puddles that are level and can't drain. It's only tested that `lay` lowers them no further than `--puddle-depth` asks, that the option has no other effect on the ground or the rain, and that the other pictures show the water that's left.
-- `lay` takes a lock, then removes all six old pictures, and only then saves new ones. That it locks and clears the right folder, so that two runs there can't mix their streets, is only tested.
+- `lay` takes a lock, then removes all six old pictures, and only then saves new ones. That it locks and clears the right folder, however its path is spelled, so that two runs there can't mix their streets, is only tested.
 - Each ground height that `ride` gives is the number in the picture's bytes at that pixel. A path starts on its first point's pixel, visits each of the others, and ends on the last. `--tile` sets the scale whatever the header says. Reading the header, the pixels between the points and their order, how many tiles are crossed, and the distances are only tested.
 - The wheel is never below the ground under its axle, or above the highest ground within half a tire of its path, carried on past both ends. That ground is the picture's too. Which pixels lie past the ends, how many the wheel reaches, and which way its tire lies are only tested.
 - A cart's run lasts its distance ÷ speed, rounded up exactly. Equal points and runs over 600000 ms are refused, and no other run is refused for its length.
@@ -102,7 +102,9 @@ Checked on every run, which stops before saving anything if the check fails:
 Only tested:
 - No picture has a seam. Over an edge, the dry ground runs on to within 0.01 mm, and its color and roughness to within a fraction of a level. Rain, damp rims and the preview's light come out the same when the tile's edges are moved, though rain that has two equally low ways down may take the other one.
 - The rain comes to rest, collects in the right hollows, and isn't lost on the way.
-- Odd mixes of stones can be laid without stopping the program, and joints are at least as wide as asked. Stones of any one size show on over a tenth of the street, even with the widest joint. That's tested for sizes from 10 to 200 mm, and fails for some very long, thin stones (see REVIEWS.md).
+- Odd mixes of stones can be laid without stopping the program, and joints are at least as wide as asked.
+- Stones cover over a twentieth of any street that's accepted, even with the widest joint. Small tiles of fans have the least: `--pattern fans --length 10 --width 10 --joint 10 --tile 106` shows about 9%. Stones of any one size from 10 to 200 mm cover over a tenth of a tile that's eleven stones and joints across.
+- A spot on a stone is painted as stone, however large the pixels are, and the same stones have the same mean color and roughness to within 3 levels. Under pixels that are over three stones across, the stones lie a little differently, so those means can be further from a finer picture's.
 - The patterns, the tracks, the moss and the wheel's exact height.
 - A straight ride has the same wheel heights as that stretch of a longer ride that repeats it, so one over whole tiles ends as high as it began.
 - Over whole tiles, a cart's wheels, bed, roll and pitch end as they began.

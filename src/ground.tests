@@ -102,7 +102,7 @@ fn share_of_stone(design: Design) -> F64 {
 }
 
 // Square stones with joints as wide as themselves would cover a quarter of it.
-test "on any street that's allowed, stones show on over a tenth of the ground" (
+test "on a tile that's eleven stones across, those of one size show on over a tenth of it" (
   pattern: Pattern,
   length: StoneSize,
   width: StoneSize,
