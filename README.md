@@ -23,7 +23,7 @@ Build it with `stet release -o out/cobbles`. All lengths are in millimeters.
 | shine.ppm | The negative of roughness |
 | preview.ppm | The street in sunlight |
 
-`--puddle-depth` is the deepest that water may be, as a whole number from 0 to 65. By default there's no limit. With heavy rain, it keeps the stones showing in the tracks, but leaves most of the street dry: `--rain 5 --puddle-depth 4` wets 11% of the pixels, where the default street has 20%. It applies last, once the rain has come to rest and the puddles have dried by 1.2 mm. A puddle that's too deep sinks just far enough, and stays level, so it may shrink or break into smaller ones. The water that's taken is gone. All the pictures show what's left, so 0 gives the same as `--rain 0`.
+`--puddle-depth` is the deepest that water may be, as a whole number from 0 to 65. By default there's no limit. With heavy rain, a low limit keeps the stones showing in the tracks, but leaves most of the street dry: `--rain 5 --puddle-depth 4` wets 11% of the pixels, where the default street has 20%. The limit applies last, once the rain has come to rest and the puddles have dried by 1.2 mm. A puddle that's too deep sinks just far enough, and stays level, so it may shrink or break into smaller ones. The water that's taken is gone. All the pictures show what's left, so 0 gives the same as `--rain 0`.
 
 `lay` refuses these as wrong command lines, before it makes a folder or changes a file:
 - A joint that's wider than the smallest stone. That's the lesser of the low ends of `--length` and `--width`, whether given or the pattern's defaults.
