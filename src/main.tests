@@ -4,36 +4,31 @@ import server/scenarios {
 }
 import tasks
 import ./design { Pattern, Span }
+import ./commands/picture_files {
+  level_at, rgb_at, samples, small, write_flat_picture, write_lettered_picture, write_picture,
+  write_small_picture,
+}
+import ./commands/tables { expect_table, expect_timeline, heights_along, thousandths_from }
 import ./preview
 
-// A street that's quick to make.
-const small = "--tile 1200 --pixels 48"
-
-// One for tests that make hundreds.
-const tiny = "--tile 500 --length 90 --width 90 --pixels 4"
-
-fn with_tool(scene: fn()) {
+pub fn with_tool(scene: fn()) {
   scenarios.run(main, autostart: false, files: [("note", "not a picture")], scene)
 }
 
-fn saved(path: Str) -> List<u8> { read_file_bytes(path) else panic("{path} wasn't saved") }
+pub fn saved(path: Str) -> List<u8> { read_file_bytes(path) else panic("{path} wasn't saved") }
 
-// All that follows the header of a small street's picture.
-fn samples(path: Str, brightest: Int) -> List<u8> {
-  file = saved(path)
-  (_, rest) = file.cut_bytes("\n48 48\n{brightest}\n")
-  copy (rest else panic("{path} has the wrong header"))
-}
-
-fn level_at(deep_samples: [u8], x: Int, y: Int) -> Int {
-  deep_samples.be16(6 * (48 * y.floor_mod(48) + x.floor_mod(48))) else panic("it's in the picture")
-}
-
-fn expect_refusal(arguments: Str, exit_code: Int, message: Str) {
+pub fn expect_refusal(arguments: Str, exit_code: Int, message: Str) {
   result = run_command(arguments)
   expect result.exit_code == exit_code and result.stdout == ""
   expect result.stderr.contains(message)
 }
+
+pub fn files_and_folders() -> (Map<Text, List<u8>>, Map<Text, Bool>) {
+  main_host().edit_disk(disk => (disk.files, disk.folders))
+}
+
+// One for tests that make hundreds.
+const tiny = "--tile 500 --length 90 --width 90 --pixels 4"
 
 test "lay saves pictures of one size, and shine is the negative of roughness" with scenarios {
   with_tool(() => {
@@ -46,12 +41,6 @@ test "lay saves pictures of one size, and shine is the negative of roughness" wi
     expect samples("out/shine.ppm", 255)
       == samples("out/roughness.ppm", 255).map(level => 255 - level)
   })
-}
-
-// The red, green and blue of a pixel of an 8-bit picture.
-fn rgb_at(samples: [u8], x: Int, y: Int) -> [u8] {
-  at = 3 * (48 * y.floor_mod(48) + x.floor_mod(48))
-  samples[at..at + 3]
 }
 
 test "each file holds its own map of the street that the options describe" with scenarios {
@@ -302,10 +291,6 @@ test "lay refuses what it can't do" with scenarios {
   })
 }
 
-fn files_and_folders() -> (Map<Text, List<u8>>, Map<Text, Bool>) {
-  main_host().edit_disk(disk => (disk.files, disk.folders))
-}
-
 // The refusal leaves an older street as it was, and makes no folder for a new one.
 fn expect_not_laid(options: Str, message: Str) {
   expect run_command("lay older {tiny}") == CommandResult {}
@@ -452,13 +437,6 @@ test "ride prints the very heights that lay saved" with scenarios {
   })
 }
 
-// Its four heights are 16.705, 0.257, 0.514 and 16.962 mm.
-fn write_small_picture(path: Str, comment: Str = "") {
-  var file = "P6 {comment}2 2 65535\n".into_bytes()
-  for byte in [65, 1, 2, 66] { file.grow_by(6, u8(byte)) }
-  write_file(path, file)
-}
-
 test "ride takes a picture that has lost its comment, if it's given the tile's size"
     with scenarios {
   with_tool(() => {
@@ -485,34 +463,6 @@ test "--tile overrules the size in the picture's header" with scenarios {
     expect run_command("{ride} --tile 200").stdout.lines()[1..]
       == ["0.000,0,0,16.705,16.705", "100.000,1,0,0.257,0.257"]
   })
-}
-
-fn write_picture(path: Str, comments: Str, side: Int, levels: [u16]) {
-  var file = "P6\n{comments}{side} {side}\n65535\n".into_bytes()
-  for i in 0..3 * side * side { file.put_be16(levels[i / 3]) }
-  write_file(path, file)
-}
-
-// A 100 mm tile that's 12.336 mm high. Each of `raised` is a column, a row and another height.
-fn write_flat_picture(path: Str, side: Int, raised: [(Int, Int, u16)]) {
-  var levels = List.filled(side * side, u16(12_336))
-  for (column, row, level) in raised { levels[row * side + column] = level }
-  write_picture(path, "# tile 100 mm\n", side, levels)
-}
-
-// Each letter is both bytes of a pixel's height.
-fn write_lettered_picture(tile: Int, side: Int, letters: Str) {
-  write_picture(
-    "height.ppm",
-    "# tile {tile} mm\n",
-    side,
-    letters.bytes.map(byte => 257 * u16(byte)),
-  )
-}
-
-fn expect_table(arguments: Str, lines: [Str]) {
-  stdout = "distance_mm,column,row,ground_mm,wheel_mm\n{lines.join("\n")}\n"
-  expect run_command(arguments) == CommandResult { stdout }
 }
 
 test "ride and cart read a header whose comments end in carriage returns" with scenarios {
@@ -755,13 +705,6 @@ test "ride agrees with a plain model on any picture, scale and path" (
   })
 }
 
-// A ride's lines, without their distances.
-fn heights_along(arguments: Str) -> List<Text> {
-  result = run_command(arguments)
-  expect result.exit_code == 0
-  result.stdout.lines()[1..].map(line => line.split(',').list()[1..].join(","))
-}
-
 type TileCount = Int where -3 <= it <= 3
 
 test "a straight ride over whole tiles loops, and is the same as the middle of three" (
@@ -799,12 +742,6 @@ test "ride refuses a wrong picture or path" with scenarios {
     expect_refusal("ride out/height.ppm 0,0 0,1000001", 2, "such as 600,0")
     expect_refusal("ride out/height.ppm 0,0 0,9 --tire 1001", 2, "--tire: must be from 0 to 1000")
   })
-}
-
-fn expect_timeline(arguments: Str, lines: [Str]) {
-  wheels = "front_left_mm,front_right_mm,rear_left_mm,rear_right_mm"
-  stdout = "time_ms,{wheels},bed_mm,roll_deg,pitch_deg,hop_mm,knock_mm_s\n{lines.join("\n")}\n"
-  expect run_command(arguments) == CommandResult { stdout }
 }
 
 test "a cart on level ground keeps still, and its last line is the run's end" with scenarios {
@@ -895,15 +832,6 @@ test "cart refuses a wrong picture, run or option, and changes no file" with sce
     expect_refusal("{over_bump} --sound missing/cart.wav", 1, "missing/cart.wav")
     expect files_and_folders() == before
   })
-}
-
-// The numbers on each line that a command prints, in thousandths.
-fn thousandths_from(arguments: Str) -> List<List<F64>> {
-  result = run_command(arguments)
-  expect result.exit_code == 0 and not result.stdout.contains("-0.000")
-  result.stdout.lines()[1..].map(line => line.split(',').map(cell => {
-    (1000 * (cell.to_float() else panic("it's a number"))).round()
-  }))
 }
 
 // One wheel's height at each millisecond, from the lines that `ride` prints for it.
