@@ -5,18 +5,18 @@ import ../main { expect_refusal, files_and_folders, saved, with_tool }
 import ../trip
 import ../wheel
 import ./generated { PictureSide, Place, TileCount, TileSide }
-import ./picture_files { small, write_lettered_picture, write_picture, write_small_picture }
+import ./picture_files { lettered, small, write_heights }
 import ./tables { expect_timeline, thousandths_from }
 
-// The left wheels go over the one bump of this picture, each in its turn.
-fn write_bump() { write_lettered_picture(200, 4, "0000000000080000") }
+// The left wheels go over the one bump of this ground, each in its turn, if its tile is 200 mm.
+const bump = lettered("0000000000080000")
 
 const over_bump =
   "cart height.ppm 100,0 100,200 --gauge 100 --wheelbase 100 --radius 0 --speed 2000"
 
 test "a cart on level ground keeps still, and its last line is the run's end" with scenarios {
   with_tool(() => {
-    write_lettered_picture(2400, 1, "0")
+    write_heights("height.ppm", ["tile 2400 mm"], lettered("0"))
     expect_timeline("cart height.ppm 1200,0 1200,64", [
       "0,12.336,12.336,12.336,12.336,12.336,0.000,0.000,0.000,0",
       "10,12.336,12.336,12.336,12.336,12.336,0.000,0.000,0.000,0",
@@ -28,7 +28,7 @@ test "a cart on level ground keeps still, and its last line is the run's end" wi
 
 test "a bump tilts the cart and throws the cargo, whose knocks show between lines" with scenarios {
   with_tool(() => {
-    write_bump()
+    write_heights("height.ppm", ["tile 200 mm"], bump)
     expect_timeline(over_bump, [
       "0,12.336,12.336,12.336,12.336,12.336,0.000,0.000,0.000,0",
       "10,13.158,12.336,12.336,12.336,12.542,0.235,0.235,0.000,0",
@@ -53,7 +53,7 @@ test "a bump tilts the cart and throws the cargo, whose knocks show between line
 
 test "a cart drives at a slant" with scenarios {
   with_tool(() => {
-    write_lettered_picture(100, 5, "0A2C45F789A1C3EF6H8JK0M2O")
+    write_heights("height.ppm", ["tile 100 mm"], lettered("0A2C45F789A1C3EF6H8JK0M2O"))
     options = "--gauge 45 --wheelbase 70 --radius 100 --speed 1300"
     expect_timeline("cart height.ppm 10,-20 -30,10 {options}", [
       "0,17.219,17.771,18.504,17.990,17.871,-0.024,-0.615,0.000,0",
@@ -67,8 +67,8 @@ test "a cart drives at a slant" with scenarios {
 
 test "cart refuses a wrong picture, run or option, and changes no file" with scenarios {
   with_tool(() => {
-    write_bump()
-    write_small_picture("edited.ppm")
+    write_heights("height.ppm", ["tile 200 mm"], bump)
+    write_heights("edited.ppm", [], bump)
     write_file("older.wav", "an older sound")
     before = files_and_folders()
     for (arguments, exit_code, message) in [
@@ -112,7 +112,7 @@ test "over whole tiles, a cart's wheels, bed, roll and pitch end as they began" 
   if tiles == (0, 0) { return }
 
   with_tool(() => {
-    write_picture("any.ppm", "# tile {tile} mm\n", side, levels)
+    write_heights("any.ppm", ["tile {tile} mm"], levels[..side * side])
     points = "{start.0},{start.1} {start.0 + tiles.0 * tile},{start.1 + tiles.1 * tile}"
     wheels = "--radius {radius} --tire {tire}"
     frame = "--gauge {gauge} --wheelbase {wheelbase}"
@@ -133,7 +133,7 @@ test "a cart's defaults are those that README.md gives" with scenarios {
 test "a run's sound has 48 samples a millisecond, and is the same whatever --every is"
     with scenarios {
   with_tool(() => {
-    write_bump()
+    write_heights("height.ppm", ["tile 200 mm"], bump)
     expect run_command("{over_bump} --sound a.wav") == run_command(over_bump)
     expect saved("a.wav").size == 44 + 2 * 48 * 100 and saved("a.wav").le32(24) == 48_000
     expect saved("a.wav")[44..].any(byte => byte != 0)
@@ -145,7 +145,7 @@ test "a run's sound has 48 samples a millisecond, and is the same whatever --eve
 
 test "level ground is silent, and a default run on cobbles is clearly heard" with scenarios {
   with_tool(() => {
-    write_lettered_picture(2400, 1, "0")
+    write_heights("height.ppm", ["tile 2400 mm"], lettered("0"))
     expect run_command("cart height.ppm 1200,0 1200,64 --sound level.wav").exit_code == 0
     expect saved("level.wav")[44..] == List.filled(2 * 48 * 22, u8(0))
 
@@ -161,7 +161,7 @@ test "level ground is silent, and a default run on cobbles is clearly heard" wit
 test "however runs that save one sound overlap or fail, it's one of theirs or the old one"
     with scenarios {
   with_tool(() => {
-    write_bump()
+    write_heights("height.ppm", ["tile 200 mm"], bump)
     runs = [1, 2, 3].map(i => "cart height.ppm 150,0 150,{200 * i} --speed 100000 --radius 0")
     for i, run in runs { expect run_command("{run} --sound {i}.wav").exit_code == 0 }
 

@@ -5,7 +5,7 @@ import ../cart
 import ../main { with_tool }
 import ../trip
 import ./generated { PictureSide, Place, TileSide, TireWidth, WheelRadius }
-import ./picture_files { write_picture }
+import ./picture_files { write_heights }
 import ./tables { thousandths_from }
 
 // One wheel's height at each millisecond, from the lines that `ride` prints for it.
@@ -66,7 +66,7 @@ test "cart agrees with four rides and a plain model, whatever --every is" (
   with_tool(() => {
     // On the lower ground, the cargo lands more often.
     flatness = each(u16(1), 50)
-    write_picture("any.ppm", "# tile 999 mm\n", side, levels.map(level => level / flatness))
+    write_heights("any.ppm", ["tile 999 mm"], levels[..side * side].map(level => level / flatness))
     common = "--radius {wheel.0} --tire {wheel.1} --tile {tile}"
     (across, down) = (F64(to.0 - from.0), F64(to.1 - from.1))
     length = (across * across + down * down).sqrt()

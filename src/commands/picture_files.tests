@@ -23,32 +23,21 @@ pub fn rgb_at(samples: [u8], x: Int, y: Int) -> [u8] {
   samples[at..at + 3]
 }
 
-// Its four heights are 16.705, 0.257, 0.514 and 16.962 mm.
-pub fn write_small_picture(path: Str, comment: Str = "") {
-  var file = "P6 {comment}2 2 65535\n".into_bytes()
-  for byte in [65, 1, 2, 66] { file.grow_by(6, u8(byte)) }
+// `levels` are the heights of a square of pixels in micrometers, row by row.
+pub fn write_heights(path: Str, comments: [Str], levels: [u16]) {
+  side = levels.size.isqrt()
+  remarks = comments.map(comment => "# {comment}\n").join("")
+  var file = "P6\n{remarks}{side} {side}\n65535\n".into_bytes()
+  for i in 0..3 * levels.size { file.put_be16(levels[i / 3]) }
   write_file(path, file)
 }
 
-pub fn write_picture(path: Str, comments: Str, side: Int, levels: [u16]) {
-  var file = "P6\n{comments}{side} {side}\n65535\n".into_bytes()
-  for i in 0..3 * side * side { file.put_be16(levels[i / 3]) }
-  write_file(path, file)
-}
-
-// A 100 mm tile that's 12.336 mm high. Each of `raised` is a column, a row and another height.
-pub fn write_flat_picture(path: Str, side: Int, raised: [(Int, Int, u16)]) {
+// Ground that's 12.336 mm high. Each of `raised` is a column, a row and another height.
+pub fn flat(side: Int, raised: [(Int, Int, u16)]) -> List<u16> {
   var levels = List.filled(side * side, u16(12_336))
   for (column, row, level) in raised { levels[row * side + column] = level }
-  write_picture(path, "# tile 100 mm\n", side, levels)
+  levels
 }
 
 // Each letter is both bytes of a pixel's height.
-pub fn write_lettered_picture(tile: Int, side: Int, letters: Str) {
-  write_picture(
-    "height.ppm",
-    "# tile {tile} mm\n",
-    side,
-    letters.bytes.map(byte => 257 * u16(byte)),
-  )
-}
+pub fn lettered(letters: Str) -> List<u16> { letters.bytes.map(byte => 257 * u16(byte)) }

@@ -2,10 +2,7 @@
 import server/scenarios { CommandResult, run_command, write_file }
 import ../main { expect_refusal, with_tool }
 import ./generated { PictureSide, Place, TileCount, TileSide, TireWidth, WheelRadius }
-import ./picture_files {
-  level_at, samples, small, write_flat_picture, write_lettered_picture, write_picture,
-  write_small_picture,
-}
+import ./picture_files { flat, lettered, level_at, samples, small, write_heights }
 import ./tables { expect_table, heights_along, thousandths_from }
 
 test "ride prints the very heights that lay saved" with scenarios {
@@ -27,7 +24,7 @@ test "ride prints the very heights that lay saved" with scenarios {
 test "ride takes a picture that has lost its comment, if it's given the tile's size"
     with scenarios {
   with_tool(() => {
-    write_small_picture("edited.ppm")
+    write_heights("edited.ppm", [], [16_705, 257, 514, 16_962])
     expect_refusal("ride edited.ppm 0,0 50,0", 1, "so give --tile")
     expect run_command("ride edited.ppm 0,0 50,0 50,50 --tile 100 --radius 130") == CommandResult {
       stdout: """
@@ -43,12 +40,23 @@ test "ride takes a picture that has lost its comment, if it's given the tile's s
 
 test "--tile overrules the size in the picture's header" with scenarios {
   with_tool(() => {
-    write_small_picture("sized.ppm", comment: "# tile 100 mm\n")
+    write_heights("sized.ppm", ["tile 100 mm"], [16_705, 257, 514, 16_962])
     ride = "ride sized.ppm 0,0 100,0 --radius 0"
     expect run_command(ride).stdout.lines()[1..]
       == ["0.000,0,0,16.705,16.705", "50.000,1,0,0.257,0.257", "100.000,0,0,16.705,16.705"]
     expect run_command("{ride} --tile 200").stdout.lines()[1..]
       == ["0.000,0,0,16.705,16.705", "100.000,1,0,0.257,0.257"]
+  })
+}
+
+test "ride reads a header whose parts are separated by spaces" with scenarios {
+  with_tool(() => {
+    (comment, scale) = each(("# tile 100 mm\n", ""), ("", " --tile 100"))
+    write_file("spaced.ppm", "P6 {comment}2 2 65535\n000000AAAAAAZZZZZZaaaaaa")
+    expect_table("ride spaced.ppm 0,0 50,0 --radius 0{scale}", [
+      "0.000,0,0,12.336,12.336",
+      "50.000,1,0,16.705,16.705",
+    ])
   })
 }
 
@@ -68,7 +76,7 @@ test "ride and cart read a header whose comments end in carriage returns" with s
       "100.000,1,0,16.705,16.705",
     ])
 
-    write_lettered_picture(100, 2, "0AZa")
+    write_heights("height.ppm", ["tile 100 mm"], lettered("0AZa"))
     expect thousandths_from("cart bare.ppm 0,0 0,100")
       == thousandths_from("cart height.ppm 0,0 0,100")
   })
@@ -76,7 +84,7 @@ test "ride and cart read a header whose comments end in carriage returns" with s
 
 test "a ride over one tile ends at the height at which it began" with scenarios {
   with_tool(() => {
-    write_flat_picture("height.ppm", 4, [(0, 3, 23_130)])
+    write_heights("height.ppm", ["tile 100 mm"], flat(4, [(0, 3, 23_130)]))
     expect_table("ride height.ppm 0,0 0,100", [
       "0.000,0,0,12.336,22.087",
       "25.000,0,1,12.336,18.934",
@@ -89,7 +97,7 @@ test "a ride over one tile ends at the height at which it began" with scenarios 
 
 test "a short leg is repeated as far as the wheel reaches" with scenarios {
   with_tool(() => {
-    write_flat_picture("height.ppm", 5, [(3, 1, 23_130)])
+    write_heights("height.ppm", ["tile 100 mm"], flat(5, [(3, 1, 23_130)]))
     expect_table("ride height.ppm 0,20 20,20 --radius 500", [
       "0.000,0,1,12.336,21.527",
       "20.000,1,1,12.336,21.527",
@@ -99,7 +107,7 @@ test "a short leg is repeated as far as the wheel reaches" with scenarios {
 
 test "each end carries on its own leg, and not one that stays in its pixel" with scenarios {
   with_tool(() => {
-    write_flat_picture("height.ppm", 5, [(2, 3, 16_705), (3, 4, 23_130)])
+    write_heights("height.ppm", ["tile 100 mm"], flat(5, [(2, 3, 16_705), (3, 4, 23_130)]))
     expect_table("ride height.ppm 0,0 5,5 40,20 40,40 45,45", [
       "0.000,0,0,12.336,19.778",
       "22.361,1,1,12.336,15.534",
@@ -111,7 +119,7 @@ test "each end carries on its own leg, and not one that stays in its pixel" with
 
 test "a wheel that never leaves its pixel stands on the ground" with scenarios {
   with_tool(() => {
-    write_flat_picture("height.ppm", 4, [(0, 3, 23_130)])
+    write_heights("height.ppm", ["tile 100 mm"], flat(4, [(0, 3, 23_130)]))
     expect_table("ride height.ppm 0,0 0,24", ["0.000,0,0,12.336,12.336"])
   })
 }
@@ -119,7 +127,7 @@ test "a wheel that never leaves its pixel stands on the ground" with scenarios {
 // Three of these pixels make 10 mm, though no float is a third of that.
 test "a wheel feels a pixel that's exactly a radius away, on every tile" with scenarios {
   with_tool(() => {
-    write_flat_picture("height.ppm", 30, [(0, 17, 23_130)])
+    write_heights("height.ppm", ["tile 100 mm"], flat(30, [(0, 17, 23_130)]))
     lines = heights_along("ride height.ppm 0,0 0,300 --radius 10")
     expect [20, 50, 80].map(at => lines[at]) == List.filled(3, "0,20,12.336,13.130")
   })
@@ -128,7 +136,7 @@ test "a wheel feels a pixel that's exactly a radius away, on every tile" with sc
 test "a tire feels a pixel that's half its width away, and none further" with scenarios {
   with_tool(() => {
     ridge = List.filled_by(5, row => (2, row, u16(31_354)))
-    write_flat_picture("height.ppm", 5, ridge + [(4, 1, 23_130), (1, 4, 16_705)])
+    write_heights("height.ppm", ["tile 100 mm"], flat(5, ridge + [(4, 1, 23_130), (1, 4, 16_705)]))
     expect_table("ride height.ppm 0,0 0,60 --tire {each(40, 79)}", [
       "0.000,0,0,12.336,22.463",
       "20.000,0,1,12.336,23.130",
@@ -145,7 +153,7 @@ test "a tire feels a pixel that's half its width away, and none further" with sc
 
 test "a tire lies across each leg, and at a corner across the one that arrives" with scenarios {
   with_tool(() => {
-    write_lettered_picture(100, 5, "0123456789ABCDEFGHIJKLMNO")
+    write_heights("height.ppm", ["tile 100 mm"], lettered("0123456789ABCDEFGHIJKLMNO"))
     expect_table("ride height.ppm 20,0 20,40 60,40 80,60 --tire 40 --radius 0", [
       "0.000,1,0,12.593,12.850",
       "20.000,1,1,13.878,14.135",
@@ -168,7 +176,7 @@ test "a straight ride over whole tiles loops, and is the same as the middle of t
 ) with scenarios {
   with_tool(() => {
     tire = each(0, width)
-    write_picture("any.ppm", "# tile {tile} mm\n", side, levels)
+    write_heights("any.ppm", ["tile {tile} mm"], levels[..side * side])
     ends = [-1, 0, 1, 2].map(lap => {
       "{start.0 + lap * tiles.0 * tile},{start.1 + lap * tiles.1 * tile}"
     })

@@ -2,7 +2,7 @@
 import server/scenarios { run_command }
 import ../main { with_tool }
 import ./generated { PictureSide, Place, TileSide, TireWidth, WheelRadius }
-import ./picture_files { write_picture }
+import ./picture_files { write_heights }
 
 type Stops = List<(Place, Place)> where 2 <= it.size <= 4
 
@@ -97,7 +97,7 @@ test "ride agrees with a plain model on any picture, scale and path" (
 ) with scenarios {
   with_tool(() => {
     tire = each(0, width)
-    write_picture("any.ppm", "# edited\n# tile {in_header} mm\n", side, levels)
+    write_heights("any.ppm", ["edited", "tile {in_header} mm"], levels[..side * side])
     var command = "ride any.ppm {stops.map(((x, y)) => "{x},{y}").join(" ")} --radius {radius}"
     if tire > 0 { command.add(" --tire {tire}") }
     if given is some(mm) { command.add(" --tile {mm}") }
