@@ -6,7 +6,7 @@ import ../main { expect_refusal, files_and_folders, saved, with_files, with_tool
 import ../pictures { Picture }
 import ../preview
 import ../street
-import ./picture_files { level_at, rgb_at, samples, small }
+import ./picture_files { Samples, read_16_bit, read_8_bit, small, small_side }
 import ./tables { expect_table }
 
 // One for tests that make hundreds.
@@ -17,13 +17,13 @@ const tiny = "--tile 500 --length 90 --width 90 --pixels 4"
 test "lay saves pictures of one size, and shine is the negative of roughness" with scenarios {
   with_tool(() => {
     expect run_command("lay out {small}") == CommandResult {}
-    header = "P6\n# tile 1200 mm\n48 48\n65535\n"
+    header = "P6\n# tile 1200 mm\n{small_side} {small_side}\n65535\n"
     expect saved("out/height.ppm").starts_with(header)
-    expect saved("out/height.ppm").size == header.size + 48 * 48 * 6
-    expect samples("out/puddle.ppm", 65_535).size == 48 * 48 * 6
-    expect samples("out/color.ppm", 255).size == 48 * 48 * 3
-    expect samples("out/shine.ppm", 255)
-      == samples("out/roughness.ppm", 255).map(level => 255 - level)
+    expect saved("out/height.ppm").size == header.size + small_side * small_side * 6
+    expect read_16_bit("out/puddle.ppm", small_side).bytes.size == small_side * small_side * 6
+    expect read_8_bit("out/color.ppm", small_side).bytes.size == small_side * small_side * 3
+    expect read_8_bit("out/shine.ppm", small_side).bytes
+      == read_8_bit("out/roughness.ppm", small_side).bytes.map(level => 255 - level)
   })
 }
 
@@ -33,12 +33,13 @@ test "each file holds its own map of the street that the options describe" with 
     stones = "--pattern {pattern.name} --length 70-130 --width 60-90 --joint 9"
     tracks = "--track 50 --track 400 --track-width 180 --track-depth 17"
     weather = "--rain 1.5 --moss 80"
-    expect run_command("lay out --tile 700 --pixels 48 {stones} {tracks} {weather} --seed 5")
-      == CommandResult {}
+    expect run_command(
+      "lay out --tile 700 --pixels {small_side} {stones} {tracks} {weather} --seed 5"
+    ) == CommandResult {}
     made = street.build(Design {
       pattern,
       tile: 700,
-      pixels: 48,
+      pixels: small_side,
       length: Span { low: 70, high: 130 },
       width: Span { low: 60, high: 90 },
       joint: 9,
@@ -51,18 +52,21 @@ test "each file holds its own map of the street that the options describe" with 
     })
 
     lit = preview.render(made)
-    (heights, depths) = (samples("out/height.ppm", 65_535), samples("out/puddle.ppm", 65_535))
-    (colors, previews) = (samples("out/color.ppm", 255), samples("out/preview.ppm", 255))
-    (roughness, shine) = (samples("out/roughness.ppm", 255), samples("out/shine.ppm", 255))
-    for y in 0..48 {
-      for x in 0..48 {
+    heights = read_16_bit("out/height.ppm", small_side)
+    depths = read_16_bit("out/puddle.ppm", small_side)
+    colors = read_8_bit("out/color.ppm", small_side)
+    previews = read_8_bit("out/preview.ppm", small_side)
+    roughness = read_8_bit("out/roughness.ppm", small_side)
+    shine = read_8_bit("out/shine.ppm", small_side)
+    for y in 0..small_side {
+      for x in 0..small_side {
         texel = made.texels.at(x, y)
-        expect level_at(heights, x, y) == made.terrain.heights.at(x, y)
-        expect level_at(depths, x, y) == made.terrain.depths.at(x, y)
-        expect rgb_at(colors, x, y) == texel.color.le_bytes()[..3]
-        expect rgb_at(previews, x, y) == lit[48 * y + x].le_bytes()[..3]
-        expect rgb_at(roughness, x, y).all(level => level == texel.roughness)
-        expect rgb_at(shine, x, y).all(level => level == 255 - texel.roughness)
+        expect heights.level_at(x, y) == made.terrain.heights.at(x, y)
+        expect depths.level_at(x, y) == made.terrain.depths.at(x, y)
+        expect colors.rgb_at(x, y) == texel.color.le_bytes()[..3]
+        expect previews.rgb_at(x, y) == lit[small_side * y + x].le_bytes()[..3]
+        expect roughness.rgb_at(x, y).all(level => level == texel.roughness)
+        expect shine.rgb_at(x, y).all(level => level == 255 - texel.roughness)
       }
     }
   })
@@ -73,36 +77,38 @@ test "in the saved pictures, rain darkens the street and shines just where it li
     options = "{small} --pattern {each("rows", "fans")}"
     expect run_command("lay dry {options} --rain 0") == CommandResult {}
     expect run_command("lay wet {options} --rain 1") == CommandResult {}
-    depths = samples("wet/puddle.ppm", 65_535)
-    (roughness, shine) = (samples("wet/roughness.ppm", 255), samples("wet/shine.ppm", 255))
-    (dry, wet) = (samples("dry/color.ppm", 255), samples("wet/color.ppm", 255))
+    depths = read_16_bit("wet/puddle.ppm", small_side)
+    roughness = read_8_bit("wet/roughness.ppm", small_side)
+    shine = read_8_bit("wet/shine.ppm", small_side)
+    dry = read_8_bit("dry/color.ppm", small_side)
+    wet = read_8_bit("wet/color.ppm", small_side)
     var wet_pixels = 0
-    for y in 0..48 {
-      for x in 0..48 {
-        is_wet = level_at(depths, x, y) > 0
-        expect is_wet == (rgb_at(roughness, x, y)[0] < 16)
-        expect is_wet == (rgb_at(shine, x, y)[0] > 239)
+    for y in 0..small_side {
+      for x in 0..small_side {
+        is_wet = depths.level_at(x, y) > 0
+        expect is_wet == (roughness.rgb_at(x, y)[0] < 16)
+        expect is_wet == (shine.rgb_at(x, y)[0] > 239)
         if is_wet {
-          expect rgb_at(wet, x, y)[1] < rgb_at(dry, x, y)[1]
+          expect wet.rgb_at(x, y)[1] < dry.rgb_at(x, y)[1]
           wet_pixels += 1
         }
       }
     }
 
-    expect 100 < wet_pixels < 48 * 48 / 2
+    expect 100 < wet_pixels < small_side * small_side / 2
   })
 }
 
 // How strongly a picture's green goes with the stones and joints of the height picture, when it's
 // laid on that in some way.
-fn likeness(heights: [u8], picture: [u8], laid: fn(Int, Int) -> (Int, Int)) -> Int {
+fn likeness(heights: Samples, picture: Samples, laid: fn(Int, Int) -> (Int, Int)) -> Int {
   var total = 0
-  for y in 0..48 {
-    for x in 0..48 {
+  for y in 0..heights.side {
+    for x in 0..heights.side {
       around = [(-1, 0), (1, 0), (0, -1), (0, 1)]
-      relief = around.sum(((i, j)) => level_at(heights, x, y) - level_at(heights, x + i, y + j))
+      relief = around.sum(((i, j)) => heights.level_at(x, y) - heights.level_at(x + i, y + j))
       (column, row) = laid(x, y)
-      total += relief * rgb_at(picture, column, row)[1]
+      total += relief * picture.rgb_at(column, row)[1]
     }
   }
 
@@ -114,21 +120,22 @@ test "the saved pictures fit the height picture better than if moved, turned or 
   with_tool(() => {
     options = "--pattern {each("rows", "fans")} --seed {each(1..=3)} --rain 0"
     expect run_command("lay out {small} {options}") == CommandResult {}
-    heights = samples("out/height.ppm", 65_535)
+    heights = read_16_bit("out/height.ppm", small_side)
+    far = small_side - 1
     for name in ["color", "shine", "preview"] {
-      picture = samples("out/{name}.ppm", 255)
+      picture = read_8_bit("out/{name}.ppm", small_side)
       others = [
         likeness(heights, picture, (x, y) => (x - 1, y)),
         likeness(heights, picture, (x, y) => (x + 1, y)),
         likeness(heights, picture, (x, y) => (x, y - 1)),
         likeness(heights, picture, (x, y) => (x, y + 1)),
-        likeness(heights, picture, (x, y) => (47 - x, y)),
-        likeness(heights, picture, (x, y) => (x, 47 - y)),
-        likeness(heights, picture, (x, y) => (47 - x, 47 - y)),
+        likeness(heights, picture, (x, y) => (far - x, y)),
+        likeness(heights, picture, (x, y) => (x, far - y)),
+        likeness(heights, picture, (x, y) => (far - x, far - y)),
         likeness(heights, picture, (x, y) => (y, x)),
-        likeness(heights, picture, (x, y) => (47 - y, x)),
-        likeness(heights, picture, (x, y) => (y, 47 - x)),
-        likeness(heights, picture, (x, y) => (47 - y, 47 - x)),
+        likeness(heights, picture, (x, y) => (far - y, x)),
+        likeness(heights, picture, (x, y) => (y, far - x)),
+        likeness(heights, picture, (x, y) => (far - y, far - x)),
       ]
       as_saved = likeness(heights, picture, (x, y) => (x, y))
 
@@ -156,15 +163,16 @@ test "in the saved pictures, no water has a lower place beside it" with scenario
     options = "--pattern {each("rows", "fans")} --rain {each("0.5", "3", "1000")}"
     limit = each("", " --puddle-depth 4")
     expect run_command("lay out {small} {options}{limit}") == CommandResult {}
-    (heights, depths) = (samples("out/height.ppm", 65_535), samples("out/puddle.ppm", 65_535))
-    expect depths.any(byte => byte > 0)
-    for y in 0..48 {
-      for x in 0..48 {
-        if level_at(depths, x, y) == 0 { continue }
-        surface = level_at(heights, x, y) + level_at(depths, x, y)
+    heights = read_16_bit("out/height.ppm", small_side)
+    depths = read_16_bit("out/puddle.ppm", small_side)
+    expect depths.bytes.any(byte => byte > 0)
+    for y in 0..small_side {
+      for x in 0..small_side {
+        if depths.level_at(x, y) == 0 { continue }
+        surface = heights.level_at(x, y) + depths.level_at(x, y)
         for i in 0..9 {
           (near_x, near_y) = (x + i % 3 - 1, y + i / 3 - 1)
-          expect level_at(heights, near_x, near_y) + level_at(depths, near_x, near_y) >= surface
+          expect heights.level_at(near_x, near_y) + depths.level_at(near_x, near_y) >= surface
         }
       }
     }
@@ -342,25 +350,21 @@ test "--puddle-depth applies after the drying, and water may be just that deep" 
   with_tool(() => {
     (mm, depth) = each((3, "3.000"), (9, "8.800"))
     expect run_command("lay street --pixels 1 --rain 10 --puddle-depth {mm}") == CommandResult {}
-    expect run_command("ride street/puddle.ppm 0,0 0,1 --tile 2400 --radius 0") == CommandResult {
-      stdout: "distance_mm,column,row,ground_mm,wheel_mm\n0.000,0,0,{depth},{depth}\n",
-    }
+    expect_table("ride street/puddle.ppm 0,0 0,1 --tile 2400 --radius 0", [
+      "0.000,0,0,{depth},{depth}",
+    ])
   })
 }
 
 test "--puddle-depth 0 leaves nothing of a flood" with scenarios {
   with_tool(() => {
     expect run_command("lay street --pixels 4 --rain 1000 --puddle-depth 0") == CommandResult {}
-    stdout = """
-      distance_mm,column,row,ground_mm,wheel_mm
-      0.000,1,0,0.000,0.000
-      600.000,1,1,0.000,0.000
-      1200.000,1,2,0.000,0.000
-      1800.000,1,3,0.000,0.000
-
-      """
-    expect run_command("ride street/puddle.ppm 600,0 600,1800 --tile 2400 --radius 0")
-      == CommandResult { stdout }
+    expect_table("ride street/puddle.ppm 600,0 600,1800 --tile 2400 --radius 0", [
+      "0.000,1,0,0.000,0.000",
+      "600.000,1,1,0.000,0.000",
+      "1200.000,1,2,0.000,0.000",
+      "1800.000,1,3,0.000,0.000",
+    ])
   })
 }
 
@@ -387,12 +391,13 @@ test "in the saved pictures, a puddle depth is kept, adds no water and changes n
     expect run_command("lay deep {options}") == CommandResult {}
     expect run_command("lay shallow {options} --puddle-depth 4") == CommandResult {}
     expect saved("shallow/height.ppm") == saved("deep/height.ppm")
-    (deep, shallow) = (samples("deep/puddle.ppm", 65_535), samples("shallow/puddle.ppm", 65_535))
+    deep = read_16_bit("deep/puddle.ppm", small_side)
+    shallow = read_16_bit("shallow/puddle.ppm", small_side)
     var deepest = 0
-    for y in 0..48 {
-      for x in 0..48 {
-        expect level_at(shallow, x, y) <= level_at(deep, x, y)
-        deepest = max(deepest, level_at(shallow, x, y))
+    for y in 0..small_side {
+      for x in 0..small_side {
+        expect shallow.level_at(x, y) <= deep.level_at(x, y)
+        deepest = max(deepest, shallow.level_at(x, y))
       }
     }
 

@@ -4,23 +4,33 @@ import server/scenarios { write_file }
 import ../main { saved }
 
 // A street that's quick to make.
-pub const small = "--tile 1200 --pixels 48"
+pub const small_side = 48
+pub const small = "--tile 1200 --pixels {small_side}"
 
-// All that follows the header of a small street's picture.
-pub fn samples(path: Str, brightest: Int) -> List<u8> {
+// All that follows the header of a saved picture.
+pub data Samples { side: Int, bytes: List<u8> }
+
+// It panics unless the header gives this side, and this level for white.
+fn samples_in(path: Str, side: Int, brightest: Int) -> Samples {
   file = saved(path)
-  (_, rest) = file.cut_bytes("\n48 48\n{brightest}\n")
-  copy (rest else panic("{path} has the wrong header"))
+  (_, rest) = file.cut_bytes("\n{side} {side}\n{brightest}\n")
+  Samples { side, bytes: copy (rest else panic("{path} has the wrong header")) }
 }
 
-pub fn level_at(deep_samples: [u8], x: Int, y: Int) -> Int {
-  deep_samples.be16(6 * (48 * y.floor_mod(48) + x.floor_mod(48))) else panic("it's in the picture")
+pub fn read_8_bit(path: Str, side: Int) -> Samples { samples_in(path, side, 255) }
+pub fn read_16_bit(path: Str, side: Int) -> Samples { samples_in(path, side, 65_535) }
+
+fn Samples.index_of(self, x: Int, y: Int) -> Int { @side * y.floor_mod(@side) + x.floor_mod(@side) }
+
+// The red, green and blue of a pixel of an 8-bit picture, on any tile.
+pub fn Samples.rgb_at(self, x: Int, y: Int) -> [u8] {
+  at = 3 * @index_of(x, y)
+  @bytes[at..at + 3]
 }
 
-// The red, green and blue of a pixel of an 8-bit picture.
-pub fn rgb_at(samples: [u8], x: Int, y: Int) -> [u8] {
-  at = 3 * (48 * y.floor_mod(48) + x.floor_mod(48))
-  samples[at..at + 3]
+// The gray of a pixel of a 16-bit picture, on any tile.
+pub fn Samples.level_at(self, x: Int, y: Int) -> Int {
+  @bytes.be16(6 * @index_of(x, y)) else panic("it's in the picture")
 }
 
 // `levels` are the heights of a square of pixels in micrometers, row by row.

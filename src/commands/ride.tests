@@ -2,20 +2,22 @@
 import server/scenarios { CommandResult, run_command, write_file }
 import ../main { expect_refusal, with_tool }
 import ./generated { PictureSide, Place, TileCount, TileSide, TireWidth, WheelRadius }
-import ./picture_files { flat, lettered, level_at, samples, small, write_heights }
+import ./picture_files { flat, lettered, read_16_bit, small, small_side, write_heights }
 import ./tables { expect_table, heights_along, thousandths_from }
 
 test "ride prints the very heights that lay saved" with scenarios {
   with_tool(() => {
     expect run_command("lay out {small} --pattern fans") == CommandResult {}
-    bytes = samples("out/height.ppm", 65_535)
+    heights = read_16_bit("out/height.ppm", small_side)
+
+    // The path crosses one tile from left to right, and two from top to bottom.
     result = run_command("ride out/height.ppm -300,10 900,2410 --radius 0")
     expect result.exit_code == 0
     lines = result.stdout.lines()
-    expect lines.size == 1 + 97
+    expect lines.size == 2 + 2 * small_side
     for step, line in lines[1..] {
-      (column, row) = ((36 + (step + 1) / 2) % 48, step % 48)
-      mm = (F64(level_at(bytes, column, row)) / 1000).to_fixed(3)
+      (column, row) = ((small_side * 3 / 4 + (step + 1) / 2) % small_side, step % small_side)
+      mm = (F64(heights.level_at(column, row)) / 1000).to_fixed(3)
       expect line.ends_with(",{column},{row},{mm},{mm}")
     }
   })
@@ -26,15 +28,11 @@ test "ride takes a picture that has lost its comment, if it's given the tile's s
   with_tool(() => {
     write_heights("edited.ppm", [], [16_705, 257, 514, 16_962])
     expect_refusal("ride edited.ppm 0,0 50,0", 1, "so give --tile")
-    expect run_command("ride edited.ppm 0,0 50,0 50,50 --tile 100 --radius 130") == CommandResult {
-      stdout: """
-        distance_mm,column,row,ground_mm,wheel_mm
-        0.000,0,0,16.705,16.705
-        50.000,1,0,0.257,6.962
-        100.000,1,1,16.962,16.962
-
-        """,
-    }
+    expect_table("ride edited.ppm 0,0 50,0 50,50 --tile 100 --radius 130", [
+      "0.000,0,0,16.705,16.705",
+      "50.000,1,0,0.257,6.962",
+      "100.000,1,1,16.962,16.962",
+    ])
   })
 }
 
