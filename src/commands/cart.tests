@@ -65,6 +65,19 @@ test "a cart drives at a slant" with scenarios {
   })
 }
 
+test "a cart drives to the left, over a picture whose size is given by --tile" with scenarios {
+  with_tool(() => {
+    write_heights("height.ppm", [], lettered("0A2C45F789A1C3EF6H8JK0M2O"))
+    options = "--tile 100 --gauge 60 --wheelbase 40 --tire 0 --radius 40 --speed 2000 --every 15"
+    expect_timeline("cart height.ppm 70,50 -10,50 {options}", [
+      "0,19.789,14.135,20.303,14.649,17.219,5.383,-0.736,0.000,0",
+      "15,16.853,15.806,17.367,14.264,16.073,1.981,0.736,0.000,278",
+      "30,20.303,14.649,14.430,17.990,16.843,1.000,1.813,0.572,0",
+      "40,14.944,14.392,19.275,13.621,15.558,2.961,-2.548,1.567,0",
+    ])
+  })
+}
+
 test "cart refuses a wrong picture, run or option, and changes no file" with scenarios {
   with_tool(() => {
     write_heights("height.ppm", ["tile 200 mm"], bump)

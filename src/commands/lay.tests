@@ -368,6 +368,30 @@ test "--puddle-depth 0 leaves nothing of a flood" with scenarios {
   })
 }
 
+test "under pixels that are eight stones across, the heights and limited puddles are as recorded"
+    with scenarios {
+  with_tool(() => {
+    options = "--pixels 25 --length 12 --width 12 --joint 0 --rain 5 --puddle-depth 6"
+    expect run_command("lay street {options}") == CommandResult {}
+    expect_table("ride street/height.ppm 576,1152 576,1632 --radius 0", [
+      "0.000,6,12,28.906,28.906",
+      "96.000,6,13,29.624,29.624",
+      "192.000,6,14,30.041,30.041",
+      "288.000,6,15,29.110,29.110",
+      "384.000,6,16,27.824,27.824",
+      "480.000,6,17,26.109,26.109",
+    ])
+    expect_table("ride street/puddle.ppm 576,1152 576,1632 --radius 0 --tile 2400", [
+      "0.000,6,12,3.203,3.203",
+      "96.000,6,13,2.485,2.485",
+      "192.000,6,14,2.068,2.068",
+      "288.000,6,15,2.999,2.999",
+      "384.000,6,16,4.285,4.285",
+      "480.000,6,17,6.000,6.000",
+    ])
+  })
+}
+
 fn expect_same_pictures(options: Str, others: Str) {
   expect run_command("lay a {small} {options}") == CommandResult {}
   expect run_command("lay b {small} {others}") == CommandResult {}

@@ -163,6 +163,24 @@ test "a tire lies across each leg, and at a corner across the one that arrives" 
   })
 }
 
+test "a path may turn beyond the top left corner, on a tile that --tile has resized"
+    with scenarios {
+  with_tool(() => {
+    write_heights("height.ppm", ["tile 100 mm"], lettered("0A2C45F789A1C3EF6H8JK0M2O"))
+    expect_table(
+      "ride height.ppm -5,-5 -30,-30 -130,-10 -130,50 --tile 200 --tire 80 --radius 300",
+      [
+        "0.000,4,4,20.303,20.303",
+        "40.000,3,4,12.850,17.624",
+        "80.000,2,4,19.789,19.789",
+        "120.000,1,4,12.336,17.110",
+        "160.000,1,0,16.705,16.705",
+        "200.000,1,1,17.990,17.990",
+      ],
+    )
+  })
+}
+
 test "a straight ride over whole tiles loops, and is the same as the middle of three" (
   side: PictureSide,
   levels: [u16; 36],
