@@ -1,6 +1,8 @@
 import cli
 import ./design { Pattern, Percent, Span }
 import ./layout
+import ./paving { search_for_owner }
+import ./seams { across_edges }
 import ./tile { Pixels, ticks }
 
 const yard = Design {
@@ -9,8 +11,9 @@ const yard = Design {
   width: Span { low: 80, high: 110 },
 }
 
-fn Ground.sample(self, paving: Paving, point: Point) -> Spot {
-  @at(point, paving.stones.find_where(stone => stone.covers(point)))
+// The ground at any place, and not just at a pixel's middle.
+pub fn sample(ground: Ground, paving: Paving, point: Point) -> Spot {
+  ground.at(point, search_for_owner(paving, point))
 }
 
 // The two places are on opposite edges, and a quarter of a micrometer apart once the tile repeats.
@@ -22,18 +25,12 @@ test "the ground at one edge runs on at the other, on the same stone" (
   paving = layout.pave(design)
   ground = Ground(design, paving)
   var on_stone = 0
-  for step in 0..64 {
-    along = i32(step * ticks / 64)
-    for (first, last) in [
-      (Point { x: 0, y: along }, Point { x: ticks - 1, y: along }),
-      (Point { x: along, y: 0 }, Point { x: along, y: ticks - 1 }),
-    ] {
-      (here, there) = (ground.sample(paving, first), ground.sample(paving, last))
-      expect here.height.is_near(there.height, 0.01)
-      if here.stone > 0.01 {
-        expect here.variant == there.variant
-        on_stone += 1
-      }
+  for (first, last) in across_edges(64) {
+    (here, there) = (sample(ground, paving, first), sample(ground, paving, last))
+    expect here.height.is_near(there.height, 0.01)
+    if here.stone > 0.01 {
+      expect here.variant == there.variant
+      on_stone += 1
     }
   }
 
@@ -76,7 +73,7 @@ test "a spot that stands well above the sand is all stone, however large the pix
   var raised = 0
   for i in 0..400 {
     point = Point { x: i32(i * 153 % 400 * ticks / 400), y: i32(i * ticks / 400) }
-    spot = ground.sample(paving, point)
+    spot = sample(ground, paving, point)
     if spot.height > ground.at(point, none).height + 7 {
       expect spot.stone == 1
       raised += 1
@@ -95,7 +92,7 @@ fn share_of_stone(design: Design) -> F64 {
   var on_stone = 0
   for i in 0..count {
     point = Point { x: i32(i * stride % count * ticks / count), y: i32(i * ticks / count) }
-    if ground.sample(paving, point).stone > 0 { on_stone += 1 }
+    if sample(ground, paving, point).stone > 0 { on_stone += 1 }
   }
 
   F64(on_stone) / F64(count)

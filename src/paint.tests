@@ -1,8 +1,9 @@
 import ./design { Pattern, Span }
-import ./ground { Ground }
+import ./ground { Ground, sample }
 import ./layout
 import ./paving { Paving }
-import ./tile { Pixels, Tile, ticks }
+import ./seams { across_edges }
+import ./tile { Pixels, Tile }
 
 // Its track lies over the left and right edges.
 const yard = Design {
@@ -22,32 +23,28 @@ test "color and roughness run on over the edges, to well within one level of a p
   design = Design { ..yard, pattern, seed }
   paving = layout.pave(design)
   (ground, painter) = (Ground(design, paving), Painter(design))
-  for step in 0..128 {
-    along = i32(step * ticks / 128)
-    for pair in [
-      [Point { x: 0, y: along }, Point { x: ticks - 1, y: along }],
-      [Point { x: along, y: 0 }, Point { x: along, y: ticks - 1 }],
-    ] {
-      finishes = pair.map(point => {
-        owner = paving.stones.find_where(stone => stone.covers(point))
-        painter.finish(point, ground.at(point, owner))
-      })
+  for (first, last) in across_edges(128) {
+    here = painter.finish(first, sample(ground, paving, first))
+    there = painter.finish(last, sample(ground, paving, last))
 
-      (here, there) = (finishes[0], finishes[1])
-
-      // A level is 0.004 of roughness, and at least 0.9% of a color's light.
-      expect here.roughness.is_near(there.roughness, 0.0005)
-      expect (here.color.r / there.color.r).is_near(1, 0.002)
-      expect (here.color.g / there.color.g).is_near(1, 0.002)
-      expect (here.color.b / there.color.b).is_near(1, 0.002)
-    }
+    // A level is 0.004 of roughness, and at least 0.9% of a color's light.
+    expect here.roughness.is_near(there.roughness, 0.0005)
+    expect (here.color.r / there.color.r).is_near(1, 0.002)
+    expect (here.color.g / there.color.g).is_near(1, 0.002)
+    expect (here.color.b / there.color.b).is_near(1, 0.002)
   }
 }
 
 type StoneSize = Int where 10 <= it <= 200
 
-// The mean levels of red, green, blue and roughness, at 50 by 50 spots.
-fn mean_levels(design: Design, paving: Paving) -> List<F64> {
+// The mean levels of red, green, blue and roughness.
+pub fn mean_levels(texels: [Texel]) -> List<F64> {
+  sums = [0, 1, 2].map(channel => texels.sum(texel => Int(texel.color.le_bytes()[channel])))
+  (sums + [texels.sum(texel => Int(texel.roughness))]).map(sum => F64(sum) / F64(texels.size))
+}
+
+// The paint at 50 by 50 spots, whatever the design's pixels are.
+fn painted_spots(design: Design, paving: Paving) -> List<Texel> {
   (ground, painter) = (Ground(design, paving), Painter(design))
   spots = Tile { mm: design.tile, pixels: 50 }
   var texels = List<Texel>()
@@ -58,8 +55,7 @@ fn mean_levels(design: Design, paving: Paving) -> List<F64> {
     }
   }
 
-  sums = [0, 1, 2].map(channel => texels.sum(texel => Int(texel.color.le_bytes()[channel])))
-  (sums + [texels.sum(texel => Int(texel.roughness))]).map(sum => F64(sum) / F64(texels.size))
+  texels
 }
 
 // One paving serves for all, since courses wander less under very large pixels. It has hundreds of
@@ -86,9 +82,9 @@ test "the same stones have the same mean color and roughness, whatever the pixel
   }
 
   paving = layout.pave(finest)
-  fine = mean_levels(finest, paving)
+  fine = mean_levels(painted_spots(finest, paving))
   for side in [pixels, 1 + pixels % 32] {
-    for i, mean in mean_levels(Design { ..finest, pixels: side }, paving) {
+    for i, mean in mean_levels(painted_spots(Design { ..finest, pixels: side }, paving)) {
       expect mean.is_near(fine[i], 3)
     }
   }

@@ -7,6 +7,11 @@ fn square(left: F32, top: F32, side: F32) -> Blank {
   Blank { corners: [vec2(left, top), vec2(right, top), vec2(right, bottom), vec2(left, bottom)] }
 }
 
+// A slow model of `Paving.owner`, which asks every stone in turn.
+pub fn search_for_owner(paving: Paving, point: Point) -> Int? {
+  paving.stones.find_where(stone => stone.covers(point))
+}
+
 // The numbers of all the stones that cover a place.
 fn Paving.at_mm(self, x: F32, y: F32) -> List<Int> {
   var found = List<Int>()

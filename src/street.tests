@@ -1,5 +1,8 @@
 import shading { vec2 }
 import ./design { Pattern, Span, TrackDepth }
+import ./ground { sample }
+import ./paint { mean_levels }
+import ./paving { search_for_owner }
 import ./rain
 import ./tile { Point, ticks }
 
@@ -64,7 +67,7 @@ test "each pixel is the ground and the paint at its middle, and then only the ra
   for y in middles {
     for x in middles {
       point = Point { x, y }
-      spot = ground.at(point, paving.stones.find_where(stone => stone.covers(point)))
+      spot = sample(ground, paving, point)
       heights.push(u16((spot.height * 1000).round().to_int() else panic("a height is finite")))
       texels.push(painter.finish(point, spot).to_texel())
     }
@@ -131,7 +134,7 @@ test "any stones can be laid, and no joint is narrower than asked" (
       step = tile.point_at(vec2(angle.cos(), angle.sin()).scale(0.999 * F32(design.joint)))
       here = tile.pixel(column, row)
       near = Point { x: here.x + step.x, y: here.y + step.y }
-      expect (paving.stones.find_where(stone => stone.covers(near)) else number) == number
+      expect (search_for_owner(paving, near) else number) == number
     }
   }
 }
@@ -249,15 +252,10 @@ test "the deepest tracks, the tallest stones and the thickest moss fit the heigh
   expect build(design).terrain.heights.cells.all(height => 0 < height < 65_535)
 }
 
-// The mean red, green, blue and roughness at the middles of a grid of 25 by 25 squares.
-fn means_at_625_spots(design: Design) -> List<F64> {
+// The texels at the middles of a grid of 25 by 25 squares.
+fn at_625_spots(design: Design) -> List<Texel> {
   (texels, stride) = (build(design).texels, design.pixels / 25)
-  spots = List.filled_by(625, i => {
-    texels.at(i % 25 * stride + stride / 2, i / 25 * stride + stride / 2)
-  })
-
-  sums = [0, 1, 2].map(channel => spots.sum(texel => Int(texel.color.le_bytes()[channel])))
-  (sums + [spots.sum(texel => Int(texel.roughness))]).map(sum => F64(sum) / 625)
+  List.filled_by(625, i => texels.at(i % 25 * stride + stride / 2, i / 25 * stride + stride / 2))
 }
 
 test "a 25-pixel picture has the mean color and roughness of the same spots in a large one" {
@@ -272,8 +270,8 @@ test "a 25-pixel picture has the mean color and roughness of the same spots in a
     track_depth: 0,
   }
 
-  large = means_at_625_spots(Design { ..design, pixels: 1025 })
-  for i, mean in means_at_625_spots(Design { ..design, pixels: 25 }) {
+  large = mean_levels(at_625_spots(Design { ..design, pixels: 1025 }))
+  for i, mean in mean_levels(at_625_spots(Design { ..design, pixels: 25 })) {
     expect mean.is_near(large[i], 3)
   }
 }
