@@ -1,7 +1,4 @@
-// A landscape whose rows are all the same.
-fn ridges(row: [u16]) -> Grid<u16> {
-  Grid { side: row.size, cells: List.filled_by(row.size * row.size, i => row[i % row.size]) }
-}
+import ./landscapes { ridges }
 
 test "two valleys meet at the lower of their ridges, which is over the edge" {
   found = find(ridges([2, 9, 9, 1, 5]))

@@ -1,13 +1,11 @@
-import ./stone { Blank }
+import ./blanks { meter, rectangle }
 
-const meter = Tile { mm: 1000, pixels: 100 }
 const flawless = Flaws { ragged: 0, lumps: 0 }
 
 // A stone that reaches 80 mm to each side and 55 mm up and down.
 fn carve(seed: Int) -> Carving {
   var rng = random.new(seed)
-  corners: List<Vec2> = [vec2(0, 0), vec2(170, 0), vec2(170, 120), vec2(0, 120)]
-  Carving.of(Stone.of(Blank { corners }, meter, 10), meter, edit rng) else panic("it's whole")
+  Carving.of(Stone.of(rectangle(170, 120), meter, 10), meter, edit rng) else panic("it's whole")
 }
 
 test "a stone is domed, and comes down to the sand at its edge" (seed: Int, ragged: i8) {

@@ -1,10 +1,7 @@
-import ./stone { Blank }
-
-const meter = Tile { mm: 1000, pixels: 100 }
+import ./blanks { meter, rectangle }
 
 fn outline_of(length: F32, width: F32) -> Outline? {
-  corners: List<Vec2> = [vec2(0, 0), vec2(length, 0), vec2(length, width), vec2(0, width)]
-  Outline.of(Stone.of(Blank { corners }, meter, 10), meter, 20)
+  Outline.of(Stone.of(rectangle(length, width), meter, 10), meter, 20)
 }
 
 test "depth is the distance from the rounded edge" {

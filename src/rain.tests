@@ -1,10 +1,10 @@
 import random
+import ./landscapes { first_row, ridges }
 import ./seams { moved }
 
 // The depths along one row of a landscape whose rows are all the same.
 fn depths_across(row: [u16], rainfall: Size, drying: u16 = 0) -> List<u16> {
-  cells = List.filled_by(row.size * row.size, i => row[i % row.size])
-  copy fall(Grid { side: row.size, cells }, rainfall, drying).cells[..row.size]
+  first_row(fall(ridges(row), rainfall, drying))
 }
 
 test "rain fills its own pit, then spills to the next, and then the two rise as one" {

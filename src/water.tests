@@ -1,3 +1,5 @@
+import ./landscapes { first_row, ridges }
+
 fn square(cells: [u16; 9]) -> Grid<u16> { Grid { side: 3, cells: copy cells[..] } }
 
 test "the check refuses a heap of water, a sloping puddle and a leak over a corner of the tile" {
@@ -22,9 +24,7 @@ test "rain comes to rest on any ground" (side: Side, land: [u8; 64], unit: u8, r
 
 // The depths along one row of a landscape whose rows are all the same.
 fn limited_across(row: [u16], rainfall: Size, limit: u16) -> List<u16> {
-  cells = List.filled_by(row.size * row.size, i => row[i % row.size])
-  terrain = Terrain.after_rain(Grid { side: row.size, cells }, rainfall).no_deeper_than(limit)
-  copy terrain.depths.cells[..row.size]
+  first_row(Terrain.after_rain(ridges(row), rainfall).no_deeper_than(limit).depths)
 }
 
 test "a puddle that's too deep sinks as a whole, even across the tile's edge" {
