@@ -103,10 +103,16 @@ test "the pictures match: joints are low and rough, and stones are high and smoo
 
 type Extent = Int where 10 <= it <= 400
 
+// Raises the high end of `span`, if need be, until `other` is at most 30 times as large.
+fn thick_enough(span: Span, other: Span) -> Span {
+  Span { ..span, high: max(span.high, (other.low + other.high).ceil_div(30) - span.low) }
+}
+
 // Any allowed mix of stones and joints, on a tile that's from the smallest allowed to twice that.
 fn odd_design(pattern: Pattern, sizes: [Extent; 4], gap: u8, room: u8, seed: Int) -> Design {
-  length = Span { low: min(sizes[0], sizes[1]), high: max(sizes[0], sizes[1]) }
-  width = Span { low: min(sizes[2], sizes[3]), high: max(sizes[2], sizes[3]) }
+  along = Span { low: min(sizes[0], sizes[1]), high: max(sizes[0], sizes[1]) }
+  across = Span { low: min(sizes[2], sizes[3]), high: max(sizes[2], sizes[3]) }
+  (length, width) = (thick_enough(along, across), thick_enough(across, along))
   joint = Int(gap) % (min(length.low, width.low) + 1)
   smallest = max(5 * (max(length.high, width.high) + joint), 100)
   Design { pattern, tile: smallest + smallest * room / 255, pixels: 24, length, width, joint, seed }
@@ -120,10 +126,6 @@ test "any stones can be laid, and no joint is narrower than asked" (
   track_depth: TrackDepth,
   seed: Int,
 ) {
-  // `lay` refuses such thin stones.
-  (length, width) = (sizes[0] + sizes[1], sizes[2] + sizes[3])
-  if max(length, width) > 30 * min(length, width) { return }
-
   design = Design { ..odd_design(pattern, sizes, gap, room, seed), track_depth }
   tile = build(design).tile
   paving = layout.pave(design)
