@@ -39,7 +39,7 @@ pub table Pattern | length: Span                 | width: Span {
 
 pub data Design {
   pattern: Pattern = :rows,  // how the stones are laid
-  tile: Side = 2400,  // the side of the square that repeats
+  tile_mm: Side = 2400,  // the side of the square that repeats
   pixels: Pixels = 1024,  // the side of each picture, in pixels
   length: Span? = none,  // the stones' size along a course (130-220 in rows, 80-110 in fans)
   width: Span? = none,  // their size across a course (105-135 in rows, 85-105 in fans)
@@ -52,13 +52,13 @@ pub data Design {
   moss: Percent = 45,  // about how much of the joints is mossy, away from the tracks
   seed: Int = 1,  // another number gives another street
 }
-  where has_room(tile, length else pattern.length, width else pattern.width, joint),
+  where has_room(tile_mm, length else pattern.length, width else pattern.width, joint),
     "--tile must be at least five times the largest stone and its joint",
     is_narrow(joint, length else pattern.length, width else pattern.width),
     "--joint must be no wider than the smallest stone, which is the least of --length and --width",
-    has_few_enough_stones(tile, length else pattern.length, width else pattern.width, joint),
+    has_few_enough_stones(tile_mm, length else pattern.length, width else pattern.width, joint),
     "the street would have more than 2000000 stones, so choose a smaller tile or larger stones",
-    track.all(place => 0 <= place <= tile), "--track must be from 0 to the tile's side",
+    track.all(place => 0 <= place <= tile_mm), "--track must be from 0 to the tile's side",
     is_cobble_shaped(length else pattern.length, width else pattern.width),
     "neither --length nor --width may be more than 30 times the other, taking each at its middle"
 
@@ -86,7 +86,7 @@ fn is_cobble_shaped(length: Span, width: Span) -> Bool {
 
 pub Design is cli.Cli {
   pattern as "--pattern",
-  tile as "--tile MM",
+  tile_mm as "--tile MM",
   length as "--length MM-MM",
   width as "--width MM-MM",
   joint as "--joint MM",
@@ -98,7 +98,7 @@ pub Design is cli.Cli {
   moss as "--moss PERCENT"
 }
 
-pub fn Design.frame(self) -> Tile { Tile { mm: @tile, pixels: @pixels } }
+pub fn Design.tile(self) -> Tile { Tile { mm: @tile_mm, pixels: @pixels } }
 
 pub fn Design.lengths(self) -> Span { @length else @pattern.length }
 pub fn Design.widths(self) -> Span { @width else @pattern.width }
@@ -120,7 +120,7 @@ pub proof fn stones_are_limited(design: Design) {
   spec lengths = design.with_joint(design.lengths())
   spec widths = design.with_joint(design.widths())
   claim 2_000_000 * (lengths.low + lengths.high) * (widths.low + widths.high)
-    >= (2 * design.tile) * (2 * design.tile)
+    >= (2 * design.tile_mm) * (2 * design.tile_mm)
 }
 
 // In every design, a stone of the middle size is at most 30 times as long as wide, and the reverse.

@@ -41,7 +41,7 @@ pub data Spot {
 }
 
 pub fn Ground.new(design: Design, paving: Paving) -> Ground {
-  tile = design.frame()
+  tile = design.tile()
   var rng = random.stream(design.seed, 1)
   size = F32(min(design.lengths().high, design.widths().high))
   Ground {

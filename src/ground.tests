@@ -6,7 +6,7 @@ import ./seams { across_edges }
 import ./tile { Pixels, ticks }
 
 const yard = Design {
-  tile: 1000,
+  tile_mm: 1000,
   length: Span { low: 90, high: 150 },
   width: Span { low: 80, high: 110 },
 }
@@ -146,15 +146,15 @@ test "stones of any shape and mix are refused, or cover over a twentieth of the 
 
 // Of the streets that were searched, these two have the least stone among square and thin shapes.
 test "the barest streets that are known have over a twentieth of stone" {
-  (tile, longest, seed) = each((106, 10, 170), (3044, 590, 41))
+  (tile_mm, longest, seed) = each((106, 10, 170), (3044, 590, 41))
   (length, width) = (Span { low: 10, high: longest }, Span { low: 10, high: 10 })
-  expect share_of_stone(Design { pattern: :fans, tile, length, width, joint: 10, seed }) > 0.05
+  expect share_of_stone(Design { pattern: :fans, tile_mm, length, width, joint: 10, seed }) > 0.05
 }
 
 // With these seeds, nearly all 50 rows of pixels lie in joints. Of 500 by 500, 39% are on stone.
 test "stones show on the ground even if it has as many courses as rows of pixels" {
   (length, width) = (Span { low: 80, high: 80 }, Span { low: 10, high: 10 })
-  design = Design { tile: 990, pixels: 50, length, width, joint: 10, seed: each(2, 31) }
+  design = Design { tile_mm: 990, pixels: 50, length, width, joint: 10, seed: each(2, 31) }
   expect share_of_stone(design).is_near(0.39, 0.03)
 }
 
@@ -166,7 +166,7 @@ test "moss hides about the chosen share of the sand, whatever the stones' sizes"
   seed: Int,
 ) {
   design = Design {
-    tile: 20_000,
+    tile_mm: 20_000,
     pixels: 16_384,
     length: Span { low: length, high: 200 },
     width: Span { low: width, high: 200 },
@@ -175,7 +175,7 @@ test "moss hides about the chosen share of the sand, whatever the stones' sizes"
     seed,
   }
 
-  ground = Ground(design, paving.fit([], design.frame(), 0))
+  ground = Ground(design, paving.fit([], design.tile(), 0))
   var hidden: F32 = 0
   for i in 0..2500 {
     point = Point { x: i32(i % 50 * ticks / 50), y: i32(i / 50 * ticks / 50) }

@@ -14,12 +14,12 @@ pub fn pave(design: Design) -> Paving {
   lengths = design.with_joint(design.lengths())
   widths = design.with_joint(design.widths())
   var blanks = match design.pattern {
-    :rows => rows.blanks(design.tile, lengths, widths, edit rng)
-    :fans => fans.blanks(design.tile, lengths, widths, edit rng)
+    :rows => rows.blanks(design.tile_mm, lengths, widths, edit rng)
+    :fans => fans.blanks(design.tile_mm, lengths, widths, edit rng)
   }
 
-  loosen(edit blanks, design.frame(), F32(max(lengths.high, widths.high)), edit rng)
-  fit(blanks, design.frame(), F32(design.joint))
+  loosen(edit blanks, design.tile(), F32(max(lengths.high, widths.high)), edit rng)
+  fit(blanks, design.tile(), F32(design.joint))
 }
 
 // Makes the work look hand-laid: courses wander a little, and no stone is quite square.

@@ -9,7 +9,7 @@ pub type Moss { amount: F32, thickest: F32, patches: Noise, clumps: Noise, tufts
   claim 0 <= @thickest <= 6.5
 
 pub fn Moss.new(design: Design, edit rng: Rng) -> Moss {
-  tile = design.frame()
+  tile = design.tile()
   smallest = F32(min(design.lengths().low, design.widths().low))
   Moss {
     amount: F32(design.moss) / 100,

@@ -25,7 +25,7 @@ pub data Finish {
 pub type Painter { stains: Noise, mottle: Noise, flecks: Noise, crystals: Noise }
 
 pub fn Painter.new(design: Design) -> Painter {
-  tile = design.frame()
+  tile = design.tile()
   var rng = random.stream(design.seed, 2)
   Painter {
     stains: Noise(tile, 420, edit rng),

@@ -7,7 +7,7 @@ import ./tile { Pixels, Tile }
 
 // Its track lies over the left and right edges.
 const yard = Design {
-  tile: 600,
+  tile_mm: 600,
   length: Span { low: 80, high: 110 },
   width: Span { low: 70, high: 90 },
   track: [60],
@@ -46,7 +46,7 @@ pub fn mean_levels(texels: [Texel]) -> List<F64> {
 // The paint at 50 by 50 spots, whatever the design's pixels are.
 fn painted_spots(design: Design, paving: Paving) -> List<Texel> {
   (ground, painter) = (Ground(design, paving), Painter(design))
-  spots = Tile { mm: design.tile, pixels: 50 }
+  spots = Tile { mm: design.tile_mm, pixels: 50 }
   var texels = List<Texel>()
   for row in 0..spots.pixels {
     for column, owner in paving.owners(spots, row) {
@@ -71,7 +71,7 @@ test "the same stones have the same mean color and roughness, whatever the pixel
   joint = Int(gap) % (min(length, width) + 1)
   finest = Design {
     pattern,
-    tile: 16 * (max(length, width) + joint),
+    tile_mm: 16 * (max(length, width) + joint),
     pixels: 16_384,
     length: Span { low: length, high: length },
     width: Span { low: width, high: width },

@@ -22,7 +22,7 @@ pub fn build(design: Design) -> Street uses nothing {
     every depth in result.terrain.depths.cells { depth <= mm * 1000 }
   }
 
-  tile = design.frame()
+  tile = design.tile()
   var (heights, texels) = dry_street(design)
   rainfall = (design.rain * 1000).round().to_int() else panic("the rain is finite")
   var terrain =
@@ -34,7 +34,7 @@ pub fn build(design: Design) -> Street uses nothing {
 
 // Each pixel's height in micrometers, and its finish.
 fn dry_street(design: Design) -> (List<u16>, List<Texel>) {
-  tile = design.frame()
+  tile = design.tile()
   paving = layout.pave(design)
   ground = Ground(design, paving)
   painter = Painter(design)

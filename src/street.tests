@@ -29,7 +29,7 @@ fn expect_no_seam(grid: Grid<u16>) {
 }
 
 const close_up = Design {
-  tile: 600,
+  tile_mm: 600,
   pixels: 240,
   rain: 0,
   moss: 0,
@@ -74,7 +74,7 @@ test "each pixel is the ground and the paint at its middle, and then only the ra
   }
 
   depths = rain.fall(Grid { side, cells: heights }, 1200, drying: 1200)
-  wetting.soak(edit texels, depths, design.frame())
+  wetting.soak(edit texels, depths, design.tile())
   street = build(design)
   expect street.terrain.heights.cells == heights
   expect street.terrain.depths == depths
@@ -115,7 +115,8 @@ fn odd_design(pattern: Pattern, sizes: [Extent; 4], gap: u8, room: u8, seed: Int
   (length, width) = (thick_enough(along, across), thick_enough(across, along))
   joint = Int(gap) % (min(length.low, width.low) + 1)
   smallest = max(5 * (max(length.high, width.high) + joint), 100)
-  Design { pattern, tile: smallest + smallest * room / 255, pixels: 24, length, width, joint, seed }
+  tile_mm = smallest + smallest * room / 255
+  Design { pattern, tile_mm, pixels: 24, length, width, joint, seed }
 }
 
 test "any stones can be laid, and no joint is narrower than asked" (
@@ -147,7 +148,7 @@ test "stones cover most of the street" {
     paving = layout.pave(design)
     var covered = 0
     for row in 0..100 {
-      covered += paving.owners(design.frame(), row).count(owner => owner is not none)
+      covered += paving.owners(design.tile(), row).count(owner => owner is not none)
     }
 
     expect covered >= least_percent * 100
@@ -236,11 +237,11 @@ test "moss is green in the joints, even if some stones are tiny" {
 }
 
 test "the deepest tracks, the tallest stones and the thickest moss fit the height picture" {
-  (tile, size) = each((100, 10), (1000, 200), (100_000, 20_000))
+  (tile_mm, size) = each((100, 10), (1000, 200), (100_000, 20_000))
   stones = Span { low: size, high: size }
   design = Design {
     pattern: each(Pattern.all),
-    tile,
+    tile_mm,
     pixels: 64,
     length: stones,
     width: stones,

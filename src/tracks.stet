@@ -17,7 +17,7 @@ pub data Wear {
 }
 
 pub fn Tracks.new(design: Design, edit rng: Rng) -> Tracks {
-  tile = design.frame()
+  tile = design.tile()
   places: List<Int> = if design.track.is_empty() {
     [tile.mm / 4, tile.mm * 3 / 4]
   } else {

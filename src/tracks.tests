@@ -2,7 +2,7 @@ import shading { vec2 }
 
 fn wear_at(design: Design, x: F32, y: F32) -> Wear {
   var rng = random.new(design.seed)
-  Tracks(design, edit rng).wear(design.frame().point_at(vec2(x, y)))
+  Tracks(design, edit rng).wear(design.tile().point_at(vec2(x, y)))
 }
 
 test "a track wears its own strip and no more, even over the edge" (seed: Int, y: u8) {

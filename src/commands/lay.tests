@@ -38,7 +38,7 @@ test "each file holds its own map of the street that the options describe" with 
     ) == CommandResult {}
     made = street.build(Design {
       pattern,
-      tile: 700,
+      tile_mm: 700,
       pixels: small_side,
       length: Span { low: 70, high: 130 },
       width: Span { low: 60, high: 90 },
