@@ -6,6 +6,9 @@ import ./tile { Pixels, Side, Tile }
 // A range of stone sizes in millimeters, written as 120-180, or as 150 for just one.
 pub data Span { low: Int, high: Int } where 10 <= low <= high <= 20_000
 
+// Twice the size that's halfway along the range, which needs no rounding.
+fn Span.doubled_middle(self) -> Int { @low + @high }
+
 pub Span is Shown {
   fn text(self) -> Text { "{@low}-{@high}" }
 }
@@ -37,6 +40,14 @@ pub table Pattern | length: Span                 | width: Span {
   fans            | Span { low: 80, high: 110 }  | Span { low: 85, high: 105 }
 }
 
+// The stones' sizes along a course and across it.
+data Stones { length: Span, width: Span }
+
+// The pattern's usual sizes stand in for any that the artist didn't give.
+fn Pattern.stones(self, length: Span?, width: Span?) -> Stones {
+  Stones { length: length else @length, width: width else @width }
+}
+
 pub data Design {
   pattern: Pattern = :rows,  // how the stones are laid
   tile_mm: Side = 2400,  // the side of the square that repeats
@@ -52,35 +63,37 @@ pub data Design {
   moss: Percent = 45,  // about how much of the joints is mossy, away from the tracks
   seed: Int = 1,  // another number gives another street
 }
-  where has_room(tile_mm, length else pattern.length, width else pattern.width, joint),
+  // Only the first check that fails is reported. The one for thin stones has to stay last, so that
+  // it never takes the place of another's message.
+  where has_room(tile_mm, pattern.stones(length, width), joint),
     "--tile must be at least five times the largest stone and its joint",
-    is_narrow(joint, length else pattern.length, width else pattern.width),
+    is_narrow(joint, pattern.stones(length, width)),
     "--joint must be no wider than the smallest stone, which is the least of --length and --width",
-    has_few_enough_stones(tile_mm, length else pattern.length, width else pattern.width, joint),
+    has_few_enough_stones(tile_mm, pattern.stones(length, width), joint),
     "the street would have more than 2000000 stones, so choose a smaller tile or larger stones",
     track.all(place => 0 <= place <= tile_mm), "--track must be from 0 to the tile's side",
-    is_cobble_shaped(length else pattern.length, width else pattern.width),
+    is_cobble_shaped(pattern.stones(length, width)),
     "neither --length nor --width may be more than 30 times the other, taking each at its middle"
 
 // With this much room, no stone can reach around the tile to meet itself.
-fn has_room(tile: Side, length: Span, width: Span, joint: Joint) -> Bool {
-  5 * (max(length.high, width.high) + joint) <= tile
+fn has_room(tile_mm: Side, stones: Stones, joint: Joint) -> Bool {
+  5 * (max(stones.length.high, stones.width.high) + joint) <= tile_mm
 }
 
 // The pattern and the carving are scaled to a stone with its joint, so a wider one eats the stones.
-fn is_narrow(joint: Joint, length: Span, width: Span) -> Bool {
-  joint <= min(length.low, width.low)
+fn is_narrow(joint: Joint, stones: Stones) -> Bool {
+  joint <= min(stones.length.low, stones.width.low)
 }
 
-// A square stone takes about 1 KB. Lengths are doubled, so that no middle size is rounded.
-fn has_few_enough_stones(tile: Side, length: Span, width: Span, joint: Joint) -> Bool {
-  room = (length.low + length.high + 2 * joint) * (width.low + width.high + 2 * joint)
-  4 * tile * tile <= 2_000_000 * room
+// A square stone takes about 1 KB. All lengths are doubled here.
+fn has_few_enough_stones(tile_mm: Side, stones: Stones, joint: Joint) -> Bool {
+  room = (stones.length.doubled_middle() + 2 * joint) * (stones.width.doubled_middle() + 2 * joint)
+  4 * tile_mm * tile_mm <= 2_000_000 * room
 }
 
 // Courses wander by a share of the longest side, so thinner stones would cut each other away.
-fn is_cobble_shaped(length: Span, width: Span) -> Bool {
-  (along, across) = (length.low + length.high, width.low + width.high)
+fn is_cobble_shaped(stones: Stones) -> Bool {
+  (along, across) = (stones.length.doubled_middle(), stones.width.doubled_middle())
   along <= 30 * across and across <= 30 * along
 }
 
@@ -100,8 +113,8 @@ pub Design is cli.Cli {
 
 pub fn Design.tile(self) -> Tile { Tile { mm: @tile_mm, pixels: @pixels } }
 
-pub fn Design.lengths(self) -> Span { @length else @pattern.length }
-pub fn Design.widths(self) -> Span { @width else @pattern.width }
+pub fn Design.lengths(self) -> Span { @pattern.stones(@length, @width).length }
+pub fn Design.widths(self) -> Span { @pattern.stones(@length, @width).width }
 
 // The room that stones of these sizes take up, with a joint each.
 pub fn Design.with_joint(self, span: Span) -> Sizes {
