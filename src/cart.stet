@@ -5,20 +5,20 @@ import ./grid { Grid }
 import ./ppm
 import ./ride
 import ./tile { Side }
-import ./trip { Corner, Milliseconds, Spacing, Speed, Trip }
+import ./trip { Corner, Milliseconds, WheelDistance, Speed, Trip }
 import ./wheel { Radius, Tire }
 
 pub type Interval = Int where 1 <= it <= 1000, "must be from 1 to 1000"
 
 pub data Cart {
-  radius: Radius = 300,       // of the wheels
-  tire: Tire = 50,            // their width
-  gauge: Spacing = 1200,      // between the left and right wheels
-  wheelbase: Spacing = 1800,  // between the axles
-  speed: Speed = 3000,        // in millimeters a second
-  interval: Interval = 10,    // the milliseconds between lines
-  tile: Side? = none,         // the tile's side (what the picture's header says, by default)
-  sound: cli.File? = none,    // also save the cart's noise, as a WAV
+  radius: Radius = 300,             // of the wheels
+  tire: Tire = 50,                  // their width
+  gauge: WheelDistance = 1200,      // between the left and right wheels
+  wheelbase: WheelDistance = 1800,  // between the axles
+  speed: Speed = 3000,              // in millimeters a second
+  interval: Interval = 10,          // the milliseconds between lines
+  tile: Side? = none,               // the tile's side (what the picture's header says, by default)
+  sound: cli.File? = none,          // also save the cart's noise, as a WAV
 }
 
 pub Cart is cli.Cli {
@@ -56,7 +56,7 @@ pub fn Cart.pitch(self, pose: Pose) -> F64 {
 }
 
 // In degrees. Two wheels' heights add up to `excess` micrometers more than the other two's.
-fn tilt(excess: Int, apart: Spacing) -> F64 {
+fn tilt(excess: Int, apart: WheelDistance) -> F64 {
   (F64(excess) / F64(2000 * apart)).atan().to_degrees()
 }
 

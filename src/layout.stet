@@ -23,6 +23,9 @@ pub fn pave(design: Design) -> Paving {
 }
 
 // Makes the work look hand-laid: courses wander a little, and no stone is quite square.
+//
+// The wander is a Noise, which fades as the pixels grow. So once a pixel is over about three stones
+// across, the stones lie a little differently than in a finer picture of the same design.
 fn loosen(edit blanks: [Blank], tile: Tile, largest: F32, edit rng: Rng) {
   wander = Noise(tile, 5 * largest, edit rng)
   for edit blank in blanks {

@@ -5,7 +5,7 @@ import ./wheel { Waypoint }
 pub type Speed = Int where 1 <= it <= 100_000, "must be from 1 to 100000"
 
 // Between two wheels, in millimeters.
-pub type Spacing = Int where 1 <= it <= 10_000, "must be from 1 to 10000"
+pub type WheelDistance = Int where 1 <= it <= 10_000, "must be from 1 to 10000"
 
 pub type Milliseconds = Int where 1 <= it <= 600_000
 
@@ -56,7 +56,12 @@ fn distance_squared(from: Waypoint, to: Waypoint) -> Int {
 }
 
 // Where the wheel at one corner of a cart starts and ends.
-pub fn Trip.path_of(self, corner: Corner, gauge: Spacing, wheelbase: Spacing) -> List<Waypoint> {
+pub fn Trip.path_of(
+  self,
+  corner: Corner,
+  gauge: WheelDistance,
+  wheelbase: WheelDistance,
+) -> List<Waypoint> {
   (across, down) = (@to.x - @from.x, @to.y - @from.y)
   (ahead, left) = (corner.ahead * wheelbase, corner.left * gauge)
   x = @over_twice_the_length(ahead * across + left * down)

@@ -10,7 +10,7 @@ test "a run's time is rounded up, and may be 600000 ms but no more" {
   expect trip_to(0, 0) fails :goes_nowhere
 }
 
-fn offsets(trip: Trip, gauge: Spacing, wheelbase: Spacing) -> Text {
+fn offsets(trip: Trip, gauge: WheelDistance, wheelbase: WheelDistance) -> Text {
   Corner.all.map(corner => "{trip.path_of(corner, gauge, wheelbase)[0]}").join(" ")
 }
 
@@ -28,8 +28,8 @@ test "an offset is rounded once, with halves away from zero" {
 
 test "each wheel keeps to the millimeter nearest its corner" (
   to: (i16, i16),
-  gauge: Spacing,
-  wheelbase: Spacing,
+  gauge: WheelDistance,
+  wheelbase: WheelDistance,
 ) {
   if to == (0, 0) { return }
 

@@ -119,8 +119,8 @@ test "over whole tiles, a cart's wheels, bed, roll and pitch end as they began" 
   tiles: (TileCount, TileCount),
   radius: wheel.Radius,
   tire: wheel.Tire,
-  gauge: trip.Spacing,
-  wheelbase: trip.Spacing,
+  gauge: trip.WheelDistance,
+  wheelbase: trip.WheelDistance,
 ) with scenarios {
   if tiles == (0, 0) { return }
 

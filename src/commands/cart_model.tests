@@ -56,8 +56,8 @@ test "cart agrees with four rides and a plain model, whatever --every is" (
   from: (Place, Place),
   to: (Place, Place),
   wheel: (WheelRadius, TireWidth),
-  gauge: trip.Spacing,
-  wheelbase: trip.Spacing,
+  gauge: trip.WheelDistance,
+  wheelbase: trip.WheelDistance,
   speed: CartSpeed,
   interval: cart.Interval,
 ) with scenarios {
