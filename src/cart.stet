@@ -3,7 +3,7 @@ import cli
 import ./cargo { Cargo }
 import ./grid { Grid }
 import ./ppm
-import ./ride
+import ./scale { scale_of }
 import ./tile { Side }
 import ./trip { Corner, Milliseconds, WheelDistance, Speed, Trip }
 import ./wheel { Radius, Tire }
@@ -74,7 +74,7 @@ pub fn Cart.drive(self, picture: [u8], way: Trip) -> Run {
   claim if succeeds {
     heights = ppm.read_deep_gray(picture)
     every corner: Corner {
-      lines = @ride_of(corner, heights.grid, ride.scale_of(heights, @tile), way)
+      lines = @ride_of(corner, heights.grid, scale_of(heights, @tile), way)
       every ms, pose in result.poses { pose.at(corner) == height_at(lines, ms, way.ms) }
     }
   }
@@ -93,7 +93,7 @@ pub fn Cart.drive(self, picture: [u8], way: Trip) -> Run {
   }
 
   found = ppm.read_deep_gray(picture)
-  tile_mm = ride.scale_of(found, @tile)
+  tile_mm = scale_of(found, @tile)
   wheels = Corner.all.map(corner => spread_over(@ride_of(corner, found.grid, tile_mm, way), way.ms))
   poses = List.filled_by(way.ms + 1, ms => Pose {
     front_left: wheels[0][ms],

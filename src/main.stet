@@ -5,7 +5,8 @@ import ./cart { Cart }
 import ./design { Design }
 import ./pictures { Picture }
 import ./ppm
-import ./ride { NoScale, Ride, Route }
+import ./ride { Ride, Route }
+import ./scale { NoScale }
 import ./sound
 import ./street
 import ./timeline

@@ -2,6 +2,7 @@
 // the game's physics can't disagree with what it draws.
 import cli
 import ./ppm
+import ./scale { scale_of, to_mm }
 import ./tile { Side }
 import ./wheel { Profile, Radius, Tire, Waypoint }
 
@@ -15,20 +16,6 @@ pub data Ride {
 
 pub Ride is cli.Cli {
   radius as "--radius MM", tire as "--tire MM", tile as "--tile MM"
-}
-
-pub type NoScale {}
-
-// The comment by which a height picture gives its size.
-pub fn scale_comment(tile_mm: Side) -> Text { "tile {tile_mm} mm" }
-
-fn scale_in(comment: Str) -> Side? {
-  number = try (try comment.strip_prefix("tile ")).strip_suffix(" mm")
-  Side.of(try number.to_int())
-}
-
-pub fn scale_of(picture: ppm.DeepGray, given: Side?) -> Side {
-  given else picture.comments.filter_map(scale_in).first() else fail NoScale {}
 }
 
 pub fn Ride.profile(self, picture: [u8], route: Route) -> Profile {
@@ -68,8 +55,3 @@ pub fn Ride.write_table<E>(self, profile: Profile, add: fn([u8]) fails E) {
     add("{bump.distance.to_fixed(3)},{bump.column},{bump.row},{to_mm(bump.ground)},{wheel_mm}\n")
   }
 }
-
-pub fn to_mm(micrometers: Int) -> Text { "{micrometers / 1000}.{(micrometers % 1000).zero_pad(3)}" }
-
-expect [0, 7, 40_050, 65_535].map(to_mm) == ["0.000", "0.007", "40.050", "65.535"]
-expect scale_in(scale_comment(2400)) == 2400 and scale_in("tile 0 mm") is none

@@ -1,7 +1,7 @@
 // The table that `cart` prints, which samples a run.
 import ./cargo { Cargo }
 import ./cart { Cart, Interval, Run }
-import ./ride { to_mm }
+import ./scale { to_mm }
 
 // The knock is the hardest since the line before.
 data Line { ms: Int, knock: Int }
