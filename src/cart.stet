@@ -5,7 +5,7 @@ import ./grid { Grid }
 import ./ppm
 import ./scale { scale_of }
 import ./tile { Side }
-import ./trip { Corner, Milliseconds, WheelDistance, Speed, Trip }
+import ./trip { Corner, Milliseconds, Speed, Trip, WheelDistance }
 import ./wheel { Radius, Tire }
 
 pub type Interval = Int where 1 <= it <= 1000, "must be from 1 to 1000"
@@ -94,12 +94,15 @@ pub fn Cart.drive(self, picture: [u8], way: Trip) -> Run {
 
   found = ppm.read_deep_gray(picture)
   tile_mm = scale_of(found, @tile)
-  wheels = Corner.all.map(corner => spread_over(@ride_of(corner, found.grid, tile_mm, way), way.ms))
+  front_left = spread_over(@ride_of(:front_left, found.grid, tile_mm, way), way.ms)
+  front_right = spread_over(@ride_of(:front_right, found.grid, tile_mm, way), way.ms)
+  rear_left = spread_over(@ride_of(:rear_left, found.grid, tile_mm, way), way.ms)
+  rear_right = spread_over(@ride_of(:rear_right, found.grid, tile_mm, way), way.ms)
   poses = List.filled_by(way.ms + 1, ms => Pose {
-    front_left: wheels[0][ms],
-    front_right: wheels[1][ms],
-    rear_left: wheels[2][ms],
-    rear_right: wheels[3][ms],
+    front_left: front_left[ms],
+    front_right: front_right[ms],
+    rear_left: rear_left[ms],
+    rear_right: rear_right[ms],
   })
 
   Run { poses, cargo: cargo.carry(poses.map(pose => pose.bed())) }
