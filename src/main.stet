@@ -95,37 +95,34 @@ fn drive_cart(heights: Path, way: Trip, options: Cart) {
   io.with_stdout(add => timeline.write(options, run, add))
 }
 
-fn main() -> u8 {
-  command = cli.read<Command>("cobbles") catch e { return cli.report(e) }
+fn carry_out(command: Command) {
   match command {
-    :lay(folder, design) => lay(folder.path(), design) catch e {
-      return io.report(1, "cobbles: {e}")
-    }
-    :ride(heights, route, options) => {
-      return exit_code_of(heights, () => print_bumps(heights.path(), route, options))
-    }
+    :lay(folder, design) => lay(folder.path(), design)
+    :ride(heights, route, options) => print_bumps(heights.path(), route, options)
     :cart(heights, from, to, options) => {
-      way = Trip(from, to, options.speed) catch refusal {
-        return cli.report(cli.invalid("cobbles", refusal.message))
-      }
-
-      return exit_code_of(heights, () => drive_cart(heights.path(), way, options))
+      drive_cart(heights.path(), Trip(from, to, options.speed), options)
     }
   }
-
-  0
 }
 
-// Runs a command that reads a height picture, and reports its failure.
-fn exit_code_of(
-  heights: cli.File,
-  command: fn() fails io.Error | ppm.Unreadable | NoScale | SoundOverPicture,
-) -> u8 {
-  command() catch e {
+// The folder or the picture that a command works on.
+fn Command.file(self) -> cli.File {
+  match self {
+    :lay(folder, _) => folder
+    :ride(heights, _, _) | :cart(heights, _, _, _) => heights
+  }
+}
+
+// The exit code is 1 for trouble with a file, and 2 for a wrong command line.
+fn main() -> u8 {
+  command = cli.read<Command>("cobbles") catch e { return cli.report(e) }
+  carry_out(command) catch e {
+    file = command.file()
     return match e {
       io.Error(error) => io.report(1, "cobbles: {error}")
-      ppm.Unreadable(why) => io.report(1, "cobbles: {heights} {why.message}")
-      NoScale(_) => io.report(1, "cobbles: {heights} doesn't say its tile's size, so give --tile")
+      ppm.Unreadable(why) => io.report(1, "cobbles: {file} {why.message}")
+      NoScale(_) => io.report(1, "cobbles: {file} doesn't say its tile's size, so give --tile")
+      trip.Refusal(refusal) => cli.report(cli.invalid("cobbles", refusal.message))
       SoundOverPicture(_) => cli.report(cli.invalid("cobbles", "--sound is the height picture"))
     }
   }
