@@ -11,7 +11,7 @@ import ./sound
 import ./street
 import ./timeline
 import ./trip { Trip }
-import ./wheel { Waypoint }
+import ./waypoint { Waypoint }
 
 // Makes a cobbled street that repeats without seams. Lengths are in millimeters.
 type Command =

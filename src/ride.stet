@@ -4,7 +4,8 @@ import cli
 import ./ppm
 import ./scale { scale_of, to_mm }
 import ./tile { Side }
-import ./wheel { Profile, Radius, Tire, Waypoint }
+import ./waypoint { Waypoint }
+import ./wheel { Profile, Radius, Tire }
 
 pub type Route = List<Waypoint> where it.size >= 2, "needs at least two points"
 

@@ -1,5 +1,5 @@
 // A cart's straight run: how long it lasts, and where its wheels go.
-import ./wheel { Waypoint }
+import ./waypoint { Waypoint }
 
 // In millimeters a second.
 pub type Speed = Int where 1 <= it <= 100_000, "must be from 1 to 100000"

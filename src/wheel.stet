@@ -1,33 +1,7 @@
 // Rolls a wheel over the heights, along a path that may cross any number of tiles.
 import ./grid { Grid }
 import ./tile { Pixels, Side }
-
-// Millimeters from the picture's top left corner. A cart's wheels go a little beyond the points
-// that can be given.
-pub type Coordinate = Int where -1_010_000 <= it <= 1_010_000
-type Given = Int where -1_000_000 <= it <= 1_000_000
-
-pub data Waypoint { x: Coordinate, y: Coordinate }
-
-pub Waypoint is Shown {
-  fn text(self) -> Text { "{@x},{@y}" }
-}
-
-pub Waypoint is FromText {
-  misfit = "must be two whole numbers from -1000000 to 1000000, such as 600,0"
-
-  fn read(text: Str) -> Waypoint? {
-    (x, y) = text.cut(',')
-    Waypoint { x: try Given.of(try x.to_int()), y: try Given.of(try (try y).to_int()) }
-  }
-}
-
-// A column and a row of the endless street.
-type Pixel = (Int, Int)
-
-fn Waypoint.pixel(self, side: Pixels, tile_mm: Side) -> Pixel {
-  ((@x * side).floor_div(tile_mm), (@y * side).floor_div(tile_mm))
-}
+import ./waypoint { Pixel, Waypoint }
 
 pub type Radius = Int where 0 <= it <= 100_000, "must be from 0 to 100000"
 

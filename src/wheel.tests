@@ -1,4 +1,5 @@
 import random
+import ./waypoint { Coordinate }
 
 // Each pixel's height is 10 times its row, plus its column.
 const numbered = Grid { side: 10, cells: List.filled_by(100, i => u16(i)) }
