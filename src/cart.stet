@@ -122,11 +122,8 @@ pub proof fn interval_leaves_motion_alone(
 
 // The heights that `ride` gives for one of the wheels.
 fn Cart.ride_of(self, corner: Corner, heights: Grid<u16>, tile_mm: Side, way: Trip) -> List<u16> {
-  profile = wheel.feel(heights, tile_mm, way.path_of(corner, @gauge, @wheelbase), @radius, @tire)
-  List.filled_by(
-    profile.end - profile.start,
-    i => u16(profile.wheel_height(profile.start + i, @radius)),
-  )
+  path = way.path_of(corner, @gauge, @wheelbase)
+  wheel.feel(heights, tile_mm, path, @radius, @tire).wheel_heights()
 }
 
 // The height at each millisecond, when `heights` are evenly spaced and joined by straight lines.

@@ -73,7 +73,7 @@ fn path_of(picture: Picture, folder: Path) -> Path { "{folder}/{picture.name}.pp
 
 fn print_bumps(heights: Path, route: Route, options: Ride) {
   profile = options.profile(io.read(heights), route)
-  io.with_stdout(add => options.write_table(profile, add))
+  io.with_stdout(add => ride.write_table(profile, add))
 }
 
 type SoundOverPicture {}

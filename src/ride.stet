@@ -48,11 +48,10 @@ pub fn Ride.profile(self, picture: [u8], route: Route) -> Profile {
 }
 
 // Passes on the lines of a CSV table.
-pub fn Ride.write_table<E>(self, profile: Profile, add: fn([u8]) fails E) {
+pub fn write_table<E>(profile: Profile, add: fn([u8]) fails E) {
   add("distance_mm,column,row,ground_mm,wheel_mm\n")
-  for at in profile.start..profile.end {
-    bump = profile.felt[at]
-    wheel_mm = to_mm(profile.wheel_height(at, @radius))
+  for step, bump in profile.ridden() {
+    wheel_mm = to_mm(profile.wheel_height(step))
     add("{bump.distance.to_fixed(3)},{bump.column},{bump.row},{to_mm(bump.ground)},{wheel_mm}\n")
   }
 }

@@ -86,14 +86,19 @@ pub fn trace(heights: Grid<u16>, tile_mm: Side, path: [Waypoint], tire: Tire = 0
   bumps
 }
 
-// All the ground that a wheel feels on a ride. Its axle passes over `felt[start..end]`.
-pub data Profile {
-  felt: List<Bump>,
+// All the ground that a wheel of one radius feels on a ride. Its axle passes over
+// `felt[start..end]`.
+pub type Profile {
+  radius: Radius,
+  pub readonly felt: List<Bump>,
   strides: List<F64>,  // from each bump to the next, in millimeters
   highest: u16,        // of the crests, in micrometers
   start: Size,
   end: Size,
 } where start < end <= felt.size, strides.size == felt.size - 1
+
+// The bumps that the axle passes over, one for each step of the ride.
+pub fn Profile.ridden(self) -> [Bump] { @felt[@start..@end] }
 
 // A path's bumps, and those that a wheel reaches beyond its ends. There the first leg is repeated
 // backward and the last one forward, leaving out any leg that stays in its pixel.
@@ -106,7 +111,7 @@ pub fn feel(
 ) -> Profile {
   require path.size > 0
 
-  claim identical(result.felt[result.start..result.end], trace(heights, tile_mm, path, tire)[..])
+  claim identical(result.ridden(), trace(heights, tile_mm, path, tire)[..])
   claim every bump in result.felt { bump.is_on(heights) }
   claim every bump in result.felt {
     bump.has_crest_within(spread_of(tire, heights.side, tile_mm), heights)
@@ -119,7 +124,7 @@ pub fn feel(
     .filled_by(pixels.size - 1, i => Leg(pixels[i], pixels[i + 1], heights.side, tile_mm))
     .filter(leg => leg.steps > 0)
   if legs.is_empty() {
-    return Profile { felt, strides: [], highest: felt[0].crest, start: 0, end: ridden }
+    return Profile { radius, felt, strides: [], highest: felt[0].crest, start: 0, end: ridden }
   }
 
   (first, last) = (legs[0], legs[legs.size - 1])
@@ -137,7 +142,7 @@ pub fn feel(
 
   var highest = felt[0].crest
   for bump in felt { highest = max(highest, bump.crest) }
-  Profile { felt, strides, highest, start: behind, end: behind + ridden }
+  Profile { radius, felt, strides, highest, start: behind, end: behind + ridden }
 }
 
 // How many steps of one length a wheel reaches from its axle.
@@ -249,33 +254,38 @@ fn bump_at(heights: Grid<u16>, column: Int, row: Int, distance: F64) -> Bump {
   }
 }
 
-// The height in micrometers of the bottom of a rigid wheel whose axle is above `felt[at]`.
+// The height in micrometers of the bottom of a rigid wheel whose axle is above `ridden()[step]`.
 // It rests on whichever of the crests holds it highest, so it bridges narrow joints.
-pub fn Profile.wheel_height(self, at: Int, radius: Radius) -> Int {
-  require 0 <= at < @felt.size
+pub fn Profile.wheel_height(self, step: Int) -> u16 {
+  require 0 <= step < @ridden().size
 
   // The wheel never sinks into the ground below its axle, or floats above all that it feels.
-  claim result >= @felt[at].crest >= @felt[at].ground
+  claim result >= @ridden()[step].crest >= @ridden()[step].ground
   claim any bump in @felt { result <= bump.crest }
 
   // Strides are added up from the axle, since distances from the start round differently on each
   // tile. Each search ends where the rim has risen above all the ground.
+  at = @start + step
   var height = Int(@felt[at].crest), behind = 0.0, ahead = 0.0
   for other in reverse 0..at {
     behind += @strides[other]
-    gap = clearance(radius, behind) else break
+    gap = clearance(@radius, behind) else break
     if height + gap >= @highest { break }
     height = max(height, Int(@felt[other].crest) - gap)
   }
 
   for other in at + 1..@felt.size {
     ahead += @strides[other - 1]
-    gap = clearance(radius, ahead) else break
+    gap = clearance(@radius, ahead) else break
     if height + gap >= @highest { break }
     height = max(height, Int(@felt[other].crest) - gap)
   }
 
-  height
+  u16(height)
+}
+
+pub fn Profile.wheel_heights(self) -> List<u16> {
+  List.filled_by(@ridden().size, step => @wheel_height(step))
 }
 
 // Strides that make exactly a radius may add up to more, by less than this many millimeters.

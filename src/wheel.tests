@@ -35,7 +35,7 @@ test "a path ends at its last waypoint, and skips no pixel" (from: (i8, i8), to:
 }
 
 // A pixel every 10 mm.
-fn profile(heights: [u16]) -> Profile {
+fn profile(heights: [u16], radius: Radius) -> Profile {
   felt = List.filled_by(heights.size, i => Bump {
     distance: F64(10 * i),
     column: i,
@@ -46,6 +46,7 @@ fn profile(heights: [u16]) -> Profile {
 
   highest = heights.max() else panic("there are heights")
   Profile {
+    radius,
     felt,
     strides: List.filled(heights.size - 1, 10.0),
     highest,
@@ -55,17 +56,19 @@ fn profile(heights: [u16]) -> Profile {
 }
 
 test "a large wheel bridges a joint that a small one drops into" {
-  ground = profile([20_000, 20_000, 0, 20_000])
-  expect ground.wheel_height(2, 0) == 0 and ground.wheel_height(2, 9) == 0
-  expect ground.wheel_height(2, 26) == 18_000  // The sides of the triangle are 10, 24 and 26.
-  expect ground.wheel_height(1, 26) == 20_000
+  ground: [u16; 4] = [20_000, 20_000, 0, 20_000]
+  expect profile(ground, radius: each(0, 9)).wheel_height(2) == 0
+
+  large = profile(ground, radius: 26)
+  expect large.wheel_height(2) == 18_000  // The sides of the triangle are 10, 24 and 26.
+  expect large.wheel_height(1) == 20_000
 }
 
 test "the wheel touches the ground, and no ground is inside it" (heights: [u16; 30], size: u8) {
-  ground = profile(heights)
+  ground = profile(heights, Int(size) * 2)
   radius = F64(size) * 2
   for at, below in ground.felt {
-    axle = F64(ground.wheel_height(at, Int(size) * 2)) / 1000 + radius
+    axle = F64(ground.wheel_height(at)) / 1000 + radius
     gaps = ground.felt
       .filter(bump => (bump.distance - below.distance).abs() <= radius)
       .map(
@@ -75,11 +78,6 @@ test "the wheel touches the ground, and no ground is inside it" (heights: [u16; 
       )
     expect gaps.all(gap => gap > -0.001) and gaps.any(gap => gap < 0.001)
   }
-}
-
-fn wheel_heights(heights: Grid<u16>, tile_mm: Side, path: [Waypoint], radius: Radius) -> List<Int> {
-  ground = feel(heights, tile_mm, path, radius)
-  List.filled_by(ground.end - ground.start, i => ground.wheel_height(ground.start + i, radius))
 }
 
 type SmallRadius = Int where 10 <= it <= 65
@@ -101,10 +99,10 @@ test "any straight stretch feels the same, wherever it lies in a longer ride" (
   for (across, down) in [(way.0, 0), (0, way.1), (3, -4), way] {
     earlier = rng.between(1, 9)
     points = [-earlier, 0, 1, 2].map(i => Waypoint { x: i * across * radius, y: i * down * radius })
-    stretch = wheel_heights(spikes, tile_mm, points[1..3], radius)
+    stretch = feel(spikes, tile_mm, points[1..3], radius).wheel_heights()
     start = earlier * (stretch.size - 1)
-    in_one_leg = wheel_heights(spikes, tile_mm, [points[0], points[3]], radius)
+    in_one_leg = feel(spikes, tile_mm, [points[0], points[3]], radius).wheel_heights()
     expect in_one_leg[start..start + stretch.size] == stretch
-    expect wheel_heights(spikes, tile_mm, points, radius) == in_one_leg
+    expect feel(spikes, tile_mm, points, radius).wheel_heights() == in_one_leg
   }
 }
