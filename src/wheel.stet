@@ -1,5 +1,6 @@
 // Rolls a wheel over the heights, along a path that may cross any number of tiles.
 import ./grid { Grid }
+import ./leg { Leg, legs_along }
 import ./tile { Pixels, Side }
 import ./waypoint { Pixel, Waypoint }
 
@@ -36,50 +37,30 @@ pub spec fn Bump.is_at(self, point: Waypoint, side: Pixels, tile_mm: Side) -> Bo
     and @row == (point.y * side).floor_div(tile_mm).floor_mod(side)
 }
 
-// The pixels on straight lines from each waypoint's pixel to the next one's. Nothing is smoothed or
-// blended, and each pixel touches the one before.
-pub fn trace(heights: Grid<u16>, tile_mm: Side, path: [Waypoint], tire: Tire = 0) -> List<Bump> {
-  require path.size > 0
+// Whether the bump is this pixel of the endless street.
+pub spec fn Bump.is_over(self, pixel: Pixel, side: Pixels) -> Bool {
+  @column == pixel.0.floor_mod(side) and @row == pixel.1.floor_mod(side)
+}
+
+// A bump for the start, and one for each step of each leg. Nothing is smoothed or blended.
+pub fn trace(heights: Grid<u16>, legs: [Leg], spread: Size) -> List<Bump> {
+  require legs.size > 0
 
   claim result.size > 0
   claim every bump in result { bump.is_on(heights) }
-  claim every bump in result {
-    bump.has_crest_within(spread_of(tire, heights.side, tile_mm), heights)
+  claim every bump in result { bump.has_crest_within(spread, heights) }
+
+  // It starts where the first leg does, passes the end of each, and ends with the last.
+  claim result[0].is_over(legs[0].from, heights.side)
+  claim every leg in legs {
+    any bump in result { bump.is_over(leg.to(), heights.side) }
   }
 
-  // The wheel starts at the first waypoint, passes through them all, and ends at the last.
-  claim result[0].is_at(path[0], heights.side, tile_mm)
-  claim every point in path {
-    any bump in result { bump.is_at(point, heights.side, tile_mm) }
-  }
+  claim result[result.size - 1].is_over(legs[legs.size - 1].to(), heights.side)
 
-  claim result[result.size - 1].is_at(path[path.size - 1], heights.side, tile_mm)
-
-  pixels = path.map(point => point.pixel(heights.side, tile_mm))
-  spread = spread_of(tire, heights.side, tile_mm)
-  var bumps: List<Bump> = [bump_at(heights, pixels[0].0, pixels[0].1, 0)], so_far = 0.0
-  prove bumps[0].crest == heights.at(bumps[0].column + 0, bumps[0].row)
-  prove bumps[0].has_crest_within(spread, heights)
-  for next in 1..pixels.size {
-    invariant every bump in bumps { bump.has_crest_within(spread, heights) }
-    invariant bumps.size > 0 and bumps[bumps.size - 1].is_at(path[next - 1], heights.side, tile_mm)
-    invariant every i in 0..next {
-      any bump in bumps { bump.is_at(path[i], heights.side, tile_mm) }
-    }
-
-    leg = Leg(pixels[next - 1], pixels[next], heights.side, tile_mm)
-
-    // The first leg that leaves the start says which way the tire lies there.
-    if bumps.size == 1 and leg.steps > 0 { bumps[0] = leg.bump(heights, 0, 0, spread) }
-
-    for step in 1..leg.steps + 1 {
-      invariant if step > leg.steps {
-        bumps[bumps.size - 1].is_at(path[next], heights.side, tile_mm)
-      }
-
-      bumps.push(leg.bump(heights, step, so_far, spread))
-    }
-
+  var bumps: List<Bump> = [bump_along(heights, legs[0], 0, 0, spread)], so_far = 0.0
+  for leg in legs {
+    for step in 1..leg.steps + 1 { bumps.push(bump_along(heights, leg, step, so_far, spread)) }
     so_far += leg.length
   }
 
@@ -101,7 +82,7 @@ pub type Profile {
 pub fn Profile.ridden(self) -> [Bump] { @felt[@start..@end] }
 
 // A path's bumps, and those that a wheel reaches beyond its ends. There the first leg is repeated
-// backward and the last one forward, leaving out any leg that stays in its pixel.
+// backward and the last one forward.
 pub fn feel(
   heights: Grid<u16>,
   tile_mm: Side,
@@ -111,29 +92,56 @@ pub fn feel(
 ) -> Profile {
   require path.size > 0
 
-  claim identical(result.ridden(), trace(heights, tile_mm, path, tire)[..])
+  // The wheel starts at the first waypoint, passes through them all, and ends at the last.
+  claim result.ridden().size > 0
+  claim result.ridden()[0].is_at(path[0], heights.side, tile_mm)
+  claim every point in path {
+    any bump in result.ridden() { bump.is_at(point, heights.side, tile_mm) }
+  }
+
+  claim result.ridden()[result.ridden().size - 1].is_at(path[path.size - 1], heights.side, tile_mm)
+
+  // The ride is the path's own bumps, however far the wheel reaches beyond them.
+  spec all_legs = legs_along(path, heights.side, tile_mm)
+  claim if all_legs.is_empty() {
+    result.ridden().size == 1
+  } else {
+    identical(result.ridden(), trace(heights, all_legs, spread_of(tire, heights.side, tile_mm))[..])
+  }
+
   claim every bump in result.felt { bump.is_on(heights) }
   claim every bump in result.felt {
     bump.has_crest_within(spread_of(tire, heights.side, tile_mm), heights)
   }
 
-  var felt = trace(heights, tile_mm, path, tire)
-  ridden = felt.size
-  pixels = path.map(point => point.pixel(heights.side, tile_mm))
-  legs = List
-    .filled_by(pixels.size - 1, i => Leg(pixels[i], pixels[i + 1], heights.side, tile_mm))
-    .filter(leg => leg.steps > 0)
+  legs = legs_along(path, heights.side, tile_mm)
+
+  // With no leg, there's no way for the tire to lie, and nothing to carry on.
   if legs.is_empty() {
-    return Profile { radius, felt, strides: [], highest: felt[0].crest, start: 0, end: ridden }
+    standing = bump_at(heights, path[0].pixel(heights.side, tile_mm), 0)
+    return Profile {
+      radius,
+      felt: [standing],
+      strides: [],
+      highest: standing.crest,
+      start: 0,
+      end: 1,
+    }
   }
 
+  spread = spread_of(tire, heights.side, tile_mm)
+  var felt = trace(heights, legs, spread)
+  ridden = felt.size
   (first, last) = (legs[0], legs[legs.size - 1])
   (behind, ahead) = (steps_felt(radius, first.stride), steps_felt(radius, last.stride))
   last_began = felt[ridden - 1].distance - last.length
-  spread = spread_of(tire, heights.side, tile_mm)
-  felt.replace_range(0, 0, List.filled_by(behind, i => first.bump(heights, i - behind, 0, spread)))
+  felt.replace_range(
+    0,
+    0,
+    List.filled_by(behind, i => bump_along(heights, first, i - behind, 0, spread)),
+  )
   felt.append(
-    List.filled_by(ahead, i => last.bump(heights, last.steps + 1 + i, last_began, spread))
+    List.filled_by(ahead, i => bump_along(heights, last, last.steps + 1 + i, last_began, spread))
   )
 
   var strides = List.filled(behind, first.stride)
@@ -163,52 +171,31 @@ fn spread_of(tire: Tire, side: Pixels, tile_mm: Side) -> Size {
   tire * side / (2 * tile_mm)
 }
 
-// A straight line from one pixel to another. Its length, and each step's, are in millimeters.
-data Leg { from: Pixel, across: Int, down: Int, steps: Int, length: F64, stride: F64 }
-
-fn Leg.new(from: Pixel, to: Pixel, side: Pixels, tile_mm: Side) -> Leg {
-  (across, down) = (to.0 - from.0, to.1 - from.1)
-  steps = max(across.abs(), down.abs())
-  length = F64(across).hypot(F64(down)) * F64(tile_mm) / F64(side)
-
-  // Unlike `length / steps`, this rounds alike for all legs of one direction.
-  slope = if steps == 0 { 0.0 } else { F64(min(across.abs(), down.abs())) / F64(steps) }
-  Leg { from, across, down, steps, length, stride: slope.hypot(1) * F64(tile_mm) / F64(side) }
-}
-
-// The leg begins `so_far` millimeters along the path. Before step 0 and after its last, it repeats.
-fn Leg.bump(self, heights: Grid<u16>, step: Int, so_far: F64, spread: Size) -> Bump {
-  require @steps > 0
-
+// The bump at a step of a leg that begins `so_far` millimeters along the path.
+fn bump_along(heights: Grid<u16>, leg: Leg, step: Int, so_far: F64, spread: Size) -> Bump {
   claim result.is_on(heights)
-  claim result.column == (@from.0 + part_of(@across, step, @steps)).floor_mod(heights.side)
-  claim result.row == (@from.1 + part_of(@down, step, @steps)).floor_mod(heights.side)
+  claim result.is_over(leg.pixel_at(step), heights.side)
 
   // The crest is ground that's near, and none under the tire is higher.
   claim result.has_crest_within(spread, heights)
-  claim every away in -spread..=spread { result.crest >= @beside(heights, result, away) }
+  claim every away in -spread..=spread { result.crest >= beside(heights, leg, result, away) }
 
-  middle = bump_at(
-    heights,
-    @from.0 + part_of(@across, step, @steps),
-    @from.1 + part_of(@down, step, @steps),
-    so_far + @length * F64(step) / F64(@steps),
-  )
+  middle = bump_at(heights, leg.pixel_at(step), so_far + leg.distance_at(step))
 
   // A tire that's wider than the tile only meets the same pixels again.
   var crest = middle.ground
-  prove crest == @beside(heights, middle, 0)
+  prove crest == beside(heights, leg, middle, 0)
   for away in 1..min(spread, heights.side / 2) + 1 {
-    invariant any near in 1 - away..away { crest == @beside(heights, middle, near) }
-    invariant every near in 1 - away..away { crest >= @beside(heights, middle, near) }
+    invariant any near in 1 - away..away { crest == beside(heights, leg, middle, near) }
+    invariant every near in 1 - away..away { crest >= beside(heights, leg, middle, near) }
 
-    crest = max(crest, max(@beside(heights, middle, -away), @beside(heights, middle, away)))
+    crest = max(crest, max(beside(heights, leg, middle, -away), beside(heights, leg, middle, away)))
   }
 
-  prove every away in -spread..=spread { crest >= @beside(heights, middle, away) } by {
+  prove every away in -spread..=spread { crest >= beside(heights, leg, middle, away) } by {
     wrapping_keeps_the_pixel(middle.row, away, heights.side)
     wrapping_keeps_the_pixel(middle.column, away, heights.side)
-    prove crest >= @beside(heights, middle, wrapped(away, heights.side))
+    prove crest >= beside(heights, leg, middle, wrapped(away, heights.side))
   }
 
   Bump { ..middle, crest }
@@ -223,27 +210,18 @@ proof fn wrapping_keeps_the_pixel(from: Int, away: Int, side: Pixels) {
 }
 
 // The ground `away` pixels across the tire from a bump.
-fn Leg.beside(self, heights: Grid<u16>, bump: Bump, away: Int) -> u16 {
-  if @across.abs() > @down.abs() {
+fn beside(heights: Grid<u16>, leg: Leg, bump: Bump, away: Int) -> u16 {
+  if leg.across.abs() > leg.down.abs() {
     heights.at(bump.column, bump.row + away)
   } else {
     heights.at(bump.column + away, bump.row)
   }
 }
 
-// The nearest whole number to `step / steps` of `whole`.
-fn part_of(whole: Int, step: Int, steps: Int) -> Int {
-  require steps > 0
-
-  claim if step == 0 { result == 0 }
-  claim if step == steps { result == whole }
-
-  (2 * whole * step + steps).floor_div(2 * steps)
-}
-
-fn bump_at(heights: Grid<u16>, column: Int, row: Int, distance: F64) -> Bump {
+fn bump_at(heights: Grid<u16>, pixel: Pixel, distance: F64) -> Bump {
   claim result.is_on(heights)
 
+  (column, row) = pixel
   ground = heights.at(column, row)
   Bump {
     distance,

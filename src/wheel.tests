@@ -4,8 +4,13 @@ import ./waypoint { Coordinate }
 // Each pixel's height is 10 times its row, plus its column.
 const numbered = Grid { side: 10, cells: List.filled_by(100, i => u16(i)) }
 
+fn bumps_along(path: [(Coordinate, Coordinate)]) -> List<Bump> {
+  ground = feel(numbered, 100, path.map(((x, y)) => Waypoint { x, y }), radius: 300)
+  copy ground.ridden()
+}
+
 fn grounds(path: [(Coordinate, Coordinate)]) -> List<u16> {
-  trace(numbered, 100, path.map(((x, y)) => Waypoint { x, y })).map(bump => bump.ground)
+  bumps_along(path).map(bump => bump.ground)
 }
 
 test "a path takes each pixel once, around corners and over the edges" {
@@ -16,16 +21,12 @@ test "a path takes each pixel once, around corners and over the edges" {
 }
 
 test "distance is measured along the path" {
-  bumps = trace(numbered, 100, [
-    Waypoint { x: 0, y: 0 },
-    Waypoint { x: 30, y: 40 },
-    Waypoint { x: 30, y: 20 },
-  ])
+  bumps = bumps_along([(0, 0), (30, 40), (30, 20)])
   expect bumps.map(bump => bump.distance) == [0, 12.5, 25, 37.5, 50, 60, 70]
 }
 
 test "a path ends at its last waypoint, and skips no pixel" (from: (i8, i8), to: (i8, i8)) {
-  bumps = trace(numbered, 100, [from, to].map(((x, y)) => Waypoint { x, y }))
+  bumps = bumps_along([(from.0, from.1), (to.0, to.1)])
   expect bumps.last()?.ground == numbered.at(Int(to.0).floor_div(10), Int(to.1).floor_div(10))
   for i in 1..bumps.size {
     across = (bumps[i].column - bumps[i - 1].column).floor_mod(10)
