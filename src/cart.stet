@@ -5,8 +5,9 @@ import ./grid { Grid }
 import ./ppm
 import ./scale { scale_of }
 import ./tile { Side }
+import ./tire { Tire }
 import ./trip { Corner, Milliseconds, Speed, Trip, WheelDistance }
-import ./wheel { Radius, Tire }
+import ./wheel { Radius }
 
 pub type Interval = Int where 1 <= it <= 1000, "must be from 1 to 1000"
 

@@ -4,8 +4,9 @@ import cli
 import ./ppm
 import ./scale { scale_of, to_mm }
 import ./tile { Side }
+import ./tire { Tire }
 import ./waypoint { Waypoint }
-import ./wheel { Profile, Radius, Tire }
+import ./wheel { Profile, Radius }
 
 pub type Route = List<Waypoint> where it.size >= 2, "needs at least two points"
 

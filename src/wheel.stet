@@ -1,71 +1,12 @@
-// Rolls a wheel over the heights, along a path that may cross any number of tiles.
+// Rests a wheel's rim on the bumps of a path, which may cross any number of tiles.
+import ./bump { Bump, bump_along, bump_at, trace }
 import ./grid { Grid }
-import ./leg { Leg, legs_along }
-import ./tile { Pixels, Side }
-import ./waypoint { Pixel, Waypoint }
+import ./leg { legs_along }
+import ./tile { Side }
+import ./tire { Tire, spread_of }
+import ./waypoint { Waypoint }
 
 pub type Radius = Int where 0 <= it <= 100_000, "must be from 0 to 100000"
-
-// A tire's width in millimeters.
-pub type Tire = Int where 0 <= it <= 1000, "must be from 0 to 1000"
-
-// One pixel of a path.
-pub data Bump {
-  distance: F64,  // from the start, in millimeters
-  column: Int,
-  row: Int,
-  ground: u16,  // in micrometers
-  crest: u16,   // the highest ground across the tire
-} where ground <= crest
-
-pub spec fn Bump.is_on(self, heights: Grid<u16>) -> Bool {
-  0 <= @column < heights.side
-    and 0 <= @row < heights.side
-    and @ground == heights.cells[@row * heights.side + @column]
-}
-
-// Whether the crest is the height of a pixel of the bump's row or column, at most `spread` away.
-pub spec fn Bump.has_crest_within(self, spread: Int, heights: Grid<u16>) -> Bool {
-  any away in -spread..=spread {
-    @crest == heights.at(@column + away, @row) or @crest == heights.at(@column, @row + away)
-  }
-}
-
-// Whether a waypoint lies in the bump's pixel, on some tile.
-pub spec fn Bump.is_at(self, point: Waypoint, side: Pixels, tile_mm: Side) -> Bool {
-  @column == (point.x * side).floor_div(tile_mm).floor_mod(side)
-    and @row == (point.y * side).floor_div(tile_mm).floor_mod(side)
-}
-
-// Whether the bump is this pixel of the endless street.
-pub spec fn Bump.is_over(self, pixel: Pixel, side: Pixels) -> Bool {
-  @column == pixel.0.floor_mod(side) and @row == pixel.1.floor_mod(side)
-}
-
-// A bump for the start, and one for each step of each leg. Nothing is smoothed or blended.
-pub fn trace(heights: Grid<u16>, legs: [Leg], spread: Size) -> List<Bump> {
-  require legs.size > 0
-
-  claim result.size > 0
-  claim every bump in result { bump.is_on(heights) }
-  claim every bump in result { bump.has_crest_within(spread, heights) }
-
-  // It starts where the first leg does, passes the end of each, and ends with the last.
-  claim result[0].is_over(legs[0].from, heights.side)
-  claim every leg in legs {
-    any bump in result { bump.is_over(leg.to(), heights.side) }
-  }
-
-  claim result[result.size - 1].is_over(legs[legs.size - 1].to(), heights.side)
-
-  var bumps: List<Bump> = [bump_along(heights, legs[0], 0, 0, spread)], so_far = 0.0
-  for leg in legs {
-    for step in 1..leg.steps + 1 { bumps.push(bump_along(heights, leg, step, so_far, spread)) }
-    so_far += leg.length
-  }
-
-  bumps
-}
 
 // All the ground that a wheel of one radius feels on a ride. Its axle passes over
 // `felt[start..end]`.
@@ -162,74 +103,6 @@ fn steps_felt(radius: Radius, stride: F64) -> Size {
   }
 
   steps
-}
-
-// How many pixels a tire covers on each side of its middle one.
-fn spread_of(tire: Tire, side: Pixels, tile_mm: Side) -> Size {
-  claim 2 * result * tile_mm <= tire * side < 2 * (result + 1) * tile_mm
-
-  tire * side / (2 * tile_mm)
-}
-
-// The bump at a step of a leg that begins `so_far` millimeters along the path.
-fn bump_along(heights: Grid<u16>, leg: Leg, step: Int, so_far: F64, spread: Size) -> Bump {
-  claim result.is_on(heights)
-  claim result.is_over(leg.pixel_at(step), heights.side)
-
-  // The crest is ground that's near, and none under the tire is higher.
-  claim result.has_crest_within(spread, heights)
-  claim every away in -spread..=spread { result.crest >= beside(heights, leg, result, away) }
-
-  middle = bump_at(heights, leg.pixel_at(step), so_far + leg.distance_at(step))
-
-  // A tire that's wider than the tile only meets the same pixels again.
-  var crest = middle.ground
-  prove crest == beside(heights, leg, middle, 0)
-  for away in 1..min(spread, heights.side / 2) + 1 {
-    invariant any near in 1 - away..away { crest == beside(heights, leg, middle, near) }
-    invariant every near in 1 - away..away { crest >= beside(heights, leg, middle, near) }
-
-    crest = max(crest, max(beside(heights, leg, middle, -away), beside(heights, leg, middle, away)))
-  }
-
-  prove every away in -spread..=spread { crest >= beside(heights, leg, middle, away) } by {
-    wrapping_keeps_the_pixel(middle.row, away, heights.side)
-    wrapping_keeps_the_pixel(middle.column, away, heights.side)
-    prove crest >= beside(heights, leg, middle, wrapped(away, heights.side))
-  }
-
-  Bump { ..middle, crest }
-}
-
-// The shortest way to the same pixel, on any tile.
-spec fn wrapped(away: Int, side: Pixels) -> Int { (away + side / 2).floor_mod(side) - side / 2 }
-
-proof fn wrapping_keeps_the_pixel(from: Int, away: Int, side: Pixels) {
-  claim (from + wrapped(away, side)).floor_mod(side) == (from + away).floor_mod(side)
-  claim wrapped(away, side).abs() <= min(away.abs(), side / 2)
-}
-
-// The ground `away` pixels across the tire from a bump.
-fn beside(heights: Grid<u16>, leg: Leg, bump: Bump, away: Int) -> u16 {
-  if leg.across.abs() > leg.down.abs() {
-    heights.at(bump.column, bump.row + away)
-  } else {
-    heights.at(bump.column + away, bump.row)
-  }
-}
-
-fn bump_at(heights: Grid<u16>, pixel: Pixel, distance: F64) -> Bump {
-  claim result.is_on(heights)
-
-  (column, row) = pixel
-  ground = heights.at(column, row)
-  Bump {
-    distance,
-    column: column.floor_mod(heights.side),
-    row: row.floor_mod(heights.side),
-    ground,
-    crest: ground,
-  }
 }
 
 // The height in micrometers of the bottom of a rigid wheel whose axle is above `ridden()[step]`.

@@ -2,6 +2,7 @@
 import tasks
 import server/scenarios { CommandResult, run_command, write_file }
 import ../main { expect_refusal, files_and_folders, saved, with_tool }
+import ../tire { Tire }
 import ../trip
 import ../wheel
 import ./generated { PictureSide, Place, TileCount, TileSide }
@@ -118,7 +119,7 @@ test "over whole tiles, a cart's wheels, bed, roll and pitch end as they began" 
   start: (Place, Place),
   tiles: (TileCount, TileCount),
   radius: wheel.Radius,
-  tire: wheel.Tire,
+  tire: Tire,
   gauge: trip.WheelDistance,
   wheelbase: trip.WheelDistance,
 ) with scenarios {
