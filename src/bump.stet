@@ -61,11 +61,12 @@ pub fn bump_along(heights: Grid<u16>, leg: Leg, step: Int, so_far: F64, spread: 
   // The crest is ground that's near, and none under the tire is higher.
   claim result.has_crest_within(spread, heights)
   claim every away in -spread..=spread {
-    result.crest >= beside(heights, leg, (result.column, result.row), away)
+    result.crest >= beside(heights, (result.column, result.row), leg.is_sideways, away)
   }
 
   middle = bump_at(heights, leg.pixel_at(step), so_far + leg.distance_at(step))
-  Bump { ..middle, crest: crest_under(heights, leg, (middle.column, middle.row), spread) }
+  crest = crest_under(heights, (middle.column, middle.row), leg.is_sideways, spread)
+  Bump { ..middle, crest }
 }
 
 // A bump for the start, and one for each step of each leg. Nothing is smoothed or blended.
@@ -85,8 +86,23 @@ pub fn trace(heights: Grid<u16>, legs: [Leg], spread: Size) -> List<Bump> {
   claim result[result.size - 1].is_over(legs[legs.size - 1].to(), heights.side)
 
   var bumps: List<Bump> = [bump_along(heights, legs[0], 0, 0, spread)], so_far = 0.0
-  for leg in legs {
-    for step in 1..leg.steps + 1 { bumps.push(bump_along(heights, leg, step, so_far, spread)) }
+  for done, leg in legs {
+    invariant bumps.size > 0
+    invariant every bump in bumps { bump.has_crest_within(spread, heights) }
+    invariant if done > 0 {
+      bumps[bumps.size - 1].is_over(legs[done - 1].to(), heights.side)
+    }
+
+    invariant every i in 0..done {
+      any bump in bumps { bump.is_over(legs[i].to(), heights.side) }
+    }
+
+    for step in 1..leg.steps + 1 {
+      invariant if step > leg.steps { bumps[bumps.size - 1].is_over(leg.to(), heights.side) }
+
+      bumps.push(bump_along(heights, leg, step, so_far, spread))
+    }
+
     so_far += leg.length
   }
 

@@ -2,9 +2,16 @@
 import ./tile { Pixels, Side }
 import ./waypoint { Pixel, Waypoint }
 
-// A straight line from one pixel to another. Its length, and each step's, are in millimeters.
-pub data Leg { from: Pixel, across: Int, down: Int, steps: Int, length: F64, stride: F64 }
-  where steps > 0
+// A straight line from one pixel to another.
+pub data Leg {
+  from: Pixel,
+  across: Int,
+  down: Int,
+  is_sideways: Bool,  // it crosses more columns than rows
+  steps: Int,
+  length: F64,  // in millimeters
+  stride: F64,  // each step's length
+} where steps > 0
 
 fn Leg.new(from: Pixel, to: Pixel, side: Pixels, tile_mm: Side) -> Leg {
   require from != to
@@ -15,7 +22,8 @@ fn Leg.new(from: Pixel, to: Pixel, side: Pixels, tile_mm: Side) -> Leg {
 
   // Unlike `length / steps`, this rounds alike for all legs of one direction.
   slope = F64(min(across.abs(), down.abs())) / F64(steps)
-  Leg { from, across, down, steps, length, stride: slope.hypot(1) * F64(tile_mm) / F64(side) }
+  stride = slope.hypot(1) * F64(tile_mm) / F64(side)
+  Leg { from, across, down, is_sideways: across.abs() > down.abs(), steps, length, stride }
 }
 
 pub fn Leg.to(self) -> Pixel { (@from.0 + @across, @from.1 + @down) }
@@ -47,6 +55,11 @@ pub fn legs_along(path: [Waypoint], side: Pixels, tile_mm: Side) -> List<Leg> {
 
 // Each step's pixel touches the one before. Before step 0 and after its last, the leg repeats.
 pub fn Leg.pixel_at(self, step: Int) -> Pixel {
+  claim result.0 == @from.0 + part_of(@across, step, @steps)
+  claim result.1 == @from.1 + part_of(@down, step, @steps)
+  claim if step == 0 { result == @from }
+  claim if step == @steps { result == @to() }
+
   (@from.0 + part_of(@across, step, @steps), @from.1 + part_of(@down, step, @steps))
 }
 

@@ -34,7 +34,6 @@ pub fn feel(
   require path.size > 0
 
   // The wheel starts at the first waypoint, passes through them all, and ends at the last.
-  claim result.ridden().size > 0
   claim result.ridden()[0].is_at(path[0], heights.side, tile_mm)
   claim every point in path {
     any bump in result.ridden() { bump.is_at(point, heights.side, tile_mm) }
@@ -56,31 +55,23 @@ pub fn feel(
   }
 
   legs = legs_along(path, heights.side, tile_mm)
+  spread = spread_of(tire, heights.side, tile_mm)
 
   // With no leg, there's no way for the tire to lie, and nothing to carry on.
   if legs.is_empty() {
-    standing = bump_at(heights, path[0].pixel(heights.side, tile_mm), 0)
-    return Profile {
-      radius,
-      felt: [standing],
-      strides: [],
-      highest: standing.crest,
-      start: 0,
-      end: 1,
-    }
+    only = bump_at(heights, path[0].pixel(heights.side, tile_mm), 0)
+    prove only.crest == heights.at(only.column + 0, only.row)
+    prove only.has_crest_within(spread, heights)
+    return Profile { radius, felt: [only], strides: [], highest: only.crest, start: 0, end: 1 }
   }
 
-  spread = spread_of(tire, heights.side, tile_mm)
   var felt = trace(heights, legs, spread)
   ridden = felt.size
   (first, last) = (legs[0], legs[legs.size - 1])
   (behind, ahead) = (steps_felt(radius, first.stride), steps_felt(radius, last.stride))
   last_began = felt[ridden - 1].distance - last.length
-  felt.replace_range(
-    0,
-    0,
-    List.filled_by(behind, i => bump_along(heights, first, i - behind, 0, spread)),
-  )
+  before = List.filled_by(behind, i => bump_along(heights, first, i - behind, 0, spread))
+  felt.replace_range(0, 0, before)
   felt.append(
     List.filled_by(ahead, i => bump_along(heights, last, last.steps + 1 + i, last_began, spread))
   )
