@@ -94,18 +94,7 @@ pub fn Cart.drive(self, picture: [u8], way: Trip) -> Run {
   }
 
   found = ppm.read_deep_gray(picture)
-  tile_mm = scale_of(found, @tile)
-  front_left = spread_over(@ride_of(:front_left, found.grid, tile_mm, way), way.ms)
-  front_right = spread_over(@ride_of(:front_right, found.grid, tile_mm, way), way.ms)
-  rear_left = spread_over(@ride_of(:rear_left, found.grid, tile_mm, way), way.ms)
-  rear_right = spread_over(@ride_of(:rear_right, found.grid, tile_mm, way), way.ms)
-  poses = List.filled_by(way.ms + 1, ms => Pose {
-    front_left: front_left[ms],
-    front_right: front_right[ms],
-    rear_left: rear_left[ms],
-    rear_right: rear_right[ms],
-  })
-
+  poses = @poses_over(found.grid, scale_of(found, @tile), way)
   Run { poses, cargo: cargo.carry(poses.map(pose => pose.bed())) }
 }
 
@@ -119,6 +108,26 @@ pub proof fn interval_leaves_motion_alone(
       and Cart { ..options, interval }.drive(picture, way) returns other {
     other == run
   }
+}
+
+// The pose at each millisecond.
+fn Cart.poses_over(self, heights: Grid<u16>, tile_mm: Side, way: Trip) -> List<Pose> {
+  claim result.size == way.ms + 1
+  claim every corner: Corner {
+    lines = @ride_of(corner, heights, tile_mm, way)
+    every ms, pose in result { pose.at(corner) == height_at(lines, ms, way.ms) }
+  }
+
+  front_left = spread_over(@ride_of(:front_left, heights, tile_mm, way), way.ms)
+  front_right = spread_over(@ride_of(:front_right, heights, tile_mm, way), way.ms)
+  rear_left = spread_over(@ride_of(:rear_left, heights, tile_mm, way), way.ms)
+  rear_right = spread_over(@ride_of(:rear_right, heights, tile_mm, way), way.ms)
+  List.filled_by(way.ms + 1, ms => Pose {
+    front_left: front_left[ms],
+    front_right: front_right[ms],
+    rear_left: rear_left[ms],
+    rear_right: rear_right[ms],
+  })
 }
 
 // The heights that `ride` gives for one of the wheels.
