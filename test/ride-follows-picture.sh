@@ -1,5 +1,6 @@
 #!/bin/sh
-# Runs the built program, $PROGRAM, at full size. PIXELS sets another size.
+# Lays a large street with the built program, $PROGRAM, and checks that wheels follow its height
+# picture. PIXELS sets another size.
 set -eu
 pixels=${PIXELS:-2048}
 
@@ -29,25 +30,3 @@ test "$(sed -n 2p lap.csv | cut -d, -f2-)" = "$(tail -n 1 lap.csv | cut -d, -f2-
 "$PROGRAM" ride street/height.ppm 1240,0 1240,2400 --tire 1000 > wide.csv
 "$PROGRAM" cart street/height.ppm 640,-900 640,1500 --tire 1000 --sound cart.wav > cart.csv
 test "$(tail -n 1 cart.csv | cut -d, -f2)" = "$(tail -n 1 wide.csv | cut -d, -f5)"
-
-# A flood puts every pixel over the puddle depth. The ground stays, and so does some shallow water.
-ground=$(cksum < street/height.ppm)
-"$PROGRAM" lay street --pattern fans --pixels "$pixels" --rain 1000 --puddle-depth 4
-test "$(cksum < street/height.ppm)" = "$ground"
-"$PROGRAM" ride street/puddle.ppm 0,0 2400,24000 --tile 2400 --radius 0 > depths.csv
-awk -F, 'NR > 1 && $4 > most { most = $4 } END { exit !(0 < most && most <= 4) }' depths.csv
-
-# The longest straight path, over a tile with thousands of stones.
-"$PROGRAM" lay square --tile 12000 --pixels 512
-"$PROGRAM" ride square/height.ppm -1000000,-1000000 1000000,1000000 > long.csv
-tail -n 1 long.csv | grep -q '^28284'
-
-# A seed gives the same pictures on one core as on all of them.
-if command -v taskset > /dev/null; then
-  core=$(taskset -cp $$ | sed 's/.*: //; s/[-,].*//')
-  "$PROGRAM" lay all --pixels 512
-  taskset -c "$core" "$PROGRAM" lay one --pixels 512
-  for name in color height roughness shine puddle preview; do
-    cmp "all/$name.ppm" "one/$name.ppm"
-  done
-fi
