@@ -105,7 +105,7 @@ Over whole tiles the wheels, bed, roll and pitch end as they began. The cargo ma
 
 `--sound FILE` also saves a mono 16-bit WAV, with 48 samples for each millisecond. It rumbles as the wheels rise and fall, and clacks at each knock, louder for harder ones. All runs share one scale of loudness, so level ground is silent and a slow cart is quiet. Whatever rings past the end wraps to the start, so whole tiles loop without a click. FILE can't be the height picture, and a refused run changes no file.
 
-The longest run with the default cart and street takes under 3 seconds and 200 MB, and its sound is 58 MB. The time grows with the pixels that pass under the tires. On a 4096-pixel picture that run takes 16 seconds, and 250 m on the widest tires takes 35.
+The longest run with the default cart and street takes under 3 seconds and 200 MB, and its sound is 58 MB. The time grows with the pixels that pass under the tires. On a 4096-pixel picture that run takes 15 to 25 seconds, and 250 m on the widest tires takes about 15.
 
 ## What's proved
 The compiler proves each of these for every run that finishes. They're about the code that does the work. That the command line is read rightly, that each option reaches that code, and that numbers are printed rightly are only tested.
